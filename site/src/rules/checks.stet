@@ -5,7 +5,8 @@ import ./track { Tie }
 
 pub type Rule = row | stretch | joint
 
-pub data Check { rule: Rule, from: Size, to: Size, needed: Size, is_curve: Bool } where from < to
+pub data Check { rule: Rule, from: Size, to: Size, needed: Size, is_curve: Bool }
+  where from < to and (rule != :row or needed == 1)
 
 // A worn tie breaks up a row of failed ones, but it doesn't count as sound.
 pub fn Rule.accepts(self, tie: Tie) -> Bool {

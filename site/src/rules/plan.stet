@@ -1,0 +1,138 @@
+// Chooses the ties to replace. A choice is a list of picks, with one Bool for each tie.
+import ./checks { Check, fit }
+import ./cover { Demand, is_cover, is_within, meets, smallest_cover, tally }
+import ./track { Tie }
+
+// The track as it will be once the picked ties have been replaced.
+pub fn renewed(ties: [Tie], picks: [Bool]) -> List<Tie> {
+  require picks.size == ties.size
+  claim result.size == ties.size
+  claim every at in 0..ties.size {
+    result[at] == if picks[at] { Tie { ..ties[at], condition: :sound } } else { ties[at] }
+  }
+
+  List.filled_by(ties.size, at => if picks[at] {
+    Tie { ..ties[at], condition: :sound }
+  } else {
+    ties[at]
+  })
+}
+
+// A choice does the job if it leaves sound and locked ties alone, and every check either passes
+// afterward, or has had all the ties replaced that can be.
+pub spec fn does_the_job(picks: [Bool], ties: [Tie], checks: [Check]) -> Bool {
+  is_allowed(picks, ties) and every check in checks { does_its_best(picks, ties, check) }
+}
+
+pub spec fn is_allowed(picks: [Bool], ties: [Tie]) -> Bool {
+  picks.size == ties.size and every at in 0..ties.size {
+    if picks[at] { ties[at].condition != :sound and not ties[at].is_locked }
+  }
+}
+
+pub spec fn does_its_best(picks: [Bool], ties: [Tie], check: Check) -> Bool {
+  check.to <= ties.size
+    and picks.size == ties.size
+    and (check.passes(renewed(ties, picks)) or is_exhausted(picks, ties, check))
+}
+
+pub spec fn is_exhausted(picks: [Bool], ties: [Tie], check: Check) -> Bool {
+  require check.to <= ties.size and picks.size == ties.size
+
+  every at in check.from..check.to {
+    picks[at] or ties[at].condition == :sound or ties[at].is_locked
+  }
+}
+
+pub fn choose(ties: [Tie], checks: [Check]) -> List<Bool> {
+  proved require fit(checks, ties)
+  claim does_the_job(result, ties, checks)
+
+  // No other choice does the job with fewer ties.
+  claim every rival: List<Bool> {
+    if does_the_job(rival, ties, checks) {
+      tally(result, 0, ties.size) <= tally(rival, 0, ties.size)
+    }
+  }
+
+  open = replaceable(ties)
+  demands = demands_of(ties, open, checks)
+  smallest_cover(open, demands)
+}
+
+fn replaceable(ties: [Tie]) -> List<Bool> { ties.map(tie => tie.is_replaceable()) }
+
+fn demands_of(ties: [Tie], open: [Bool], checks: [Check]) -> List<Demand> {
+  proved require fit(checks, ties) and open == replaceable(ties)
+  claim every demand in result { meets(open, demand) }
+  claim every picks: List<Bool> {
+    is_cover(picks, open, result) == does_the_job(picks, ties, checks)
+  }
+
+  var demands = List<Demand>()
+  for done, check in checks {
+    invariant every demand in demands { meets(open, demand) }
+    invariant every picks: List<Bool> {
+      is_cover(picks, open, demands) == does_the_job(picks, ties, checks[..done])
+    }
+
+    demand = demand_of(ties, open, check)
+    if demand.picks > 0 { demands.push(demand) }
+  }
+
+  demands
+}
+
+// A check that can't be met asks for all that can be done, so the track gets as near as it can.
+fn demand_of(ties: [Tie], open: [Bool], check: Check) -> Demand {
+  proved require check.to <= ties.size and open == replaceable(ties)
+  claim meets(open, result)
+  claim every picks: List<Bool> {
+    if is_allowed(picks, ties) { meets(picks, result) == does_its_best(picks, ties, check) }
+  }
+
+  prove every picks: List<Bool> {
+    if is_allowed(picks, ties) {
+      picked = tally(picks, check.from, check.to)
+      check.passes(renewed(ties, picks)) == (check.good_ties(ties) + picked >= check.needed)
+        and is_exhausted(picks, ties, check) == (picked >= tally(open, check.from, check.to))
+    }
+  } by {
+    picks_add_up(picks, ties, check)
+    picks_run_out(picks, ties, check)
+  }
+
+  shortfall = check.needed - check.good_ties(ties)
+  Demand {
+    from: check.from,
+    to: check.to,
+    picks: min(shortfall, tally(open, check.from, check.to)),
+  }
+}
+
+// Each pick brings a check one tie nearer to passing. That holds for a row too, where a worn tie is
+// already good, because a row that doesn't pass has only failed ties.
+proof fn picks_add_up(picks: [Bool], ties: [Tie], check: Check) {
+  require is_allowed(picks, ties) and check.to <= ties.size
+  claim check.passes(renewed(ties, picks))
+    == (check.good_ties(ties) + tally(picks, check.from, check.to) >= check.needed)
+
+  prove every end in check.from..=check.to {
+    good = ties[check.from..end].count(tie => check.rule.accepts(tie))
+    good_after = renewed(ties, picks)[check.from..end].count(tie => check.rule.accepts(tie))
+    good_after >= good
+      and if check.rule != :row or good == 0 { good_after == good + tally(picks, check.from, end) }
+  }
+}
+
+proof fn picks_run_out(picks: [Bool], ties: [Tie], check: Check) {
+  require is_allowed(picks, ties) and check.to <= ties.size
+  claim is_exhausted(picks, ties, check)
+    == (tally(picks, check.from, check.to) >= tally(replaceable(ties), check.from, check.to))
+
+  open = replaceable(ties)
+  prove every end in check.from..=check.to {
+    left = tally(open, check.from, end) - tally(picks, check.from, end)
+    left >= 0 and (left == 0) == every at in check.from..end { picks[at] == open[at] }
+  }
+}
