@@ -48,6 +48,22 @@ pub fn smallest_cover(open: [Bool], demands: [Demand]) -> List<Bool> {
   picks
 }
 
+// Whether a proposal is a cover that's no larger than one that's known.
+pub fn is_as_good(proposal: [Bool], known: [Bool], open: [Bool], demands: [Demand]) -> Bool {
+  require known.size == open.size
+  claim result
+    == (is_cover(proposal, open, demands)
+      and tally(proposal, 0, open.size) <= tally(known, 0, open.size))
+
+  if proposal.size != open.size { return false }
+  for at, is_picked in proposal {
+    if is_picked and not open[at] { return false }
+  }
+
+  demands.all(demand => meets(proposal, demand))
+    and tally(proposal, 0, open.size) <= tally(known, 0, open.size)
+}
+
 fn meet(take picks: List<Bool>, open: [Bool], demand: Demand) -> List<Bool> {
   proved require is_within(picks, open) and is_clear_from(picks, demand.to)
   proved require meets(open, demand)

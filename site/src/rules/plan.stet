@@ -1,6 +1,7 @@
 // Chooses the ties to replace. A choice is a list of picks, with one Bool for each tie.
 import ./checks { Check, fit }
-import ./cover { Demand, is_cover, is_within, meets, smallest_cover, tally }
+import ./cover { Demand, is_as_good, is_cover, is_within, meets, smallest_cover, tally }
+import ./favor { shift_picks }
 import ./track { Tie }
 
 // The track as it will be once the picked ties have been replaced.
@@ -44,6 +45,7 @@ pub spec fn is_exhausted(picks: [Bool], ties: [Tie], check: Check) -> Bool {
   }
 }
 
+// Of the smallest choices that do the job, gives one that takes out the most failed ties.
 pub fn choose(ties: [Tie], checks: [Check]) -> List<Bool> {
   proved require fit(checks, ties)
   claim does_the_job(result, ties, checks)
@@ -57,7 +59,9 @@ pub fn choose(ties: [Tie], checks: [Check]) -> List<Bool> {
 
   open = replaceable(ties)
   demands = demands_of(ties, open, checks)
-  smallest_cover(open, demands)
+  smallest = smallest_cover(open, demands)
+  shifted = shift_picks(smallest, open, ties.map(tie => tie.condition == :failed), demands)
+  if is_as_good(shifted, smallest, open, demands) { shifted } else { smallest }
 }
 
 fn replaceable(ties: [Tie]) -> List<Bool> { ties.map(tie => tie.is_replaceable()) }
