@@ -1,0 +1,87 @@
+// One bad patch fails many checks that overlap. A finding gathers them into one thing to read.
+import ./checks { Check, Rule, fit }
+import ./track { Tie }
+
+// `worst` is the check that's furthest from passing, and `good_ties` is what it has.
+pub data Finding { rule: Rule, from: Size, to: Size, worst: Check, good_ties: Int }
+
+pub fn Finding.has(self, at: Int) -> Bool { @from <= at < @to }
+
+pub spec fn includes(findings: [Finding], breach: Check) -> Bool {
+  any finding in findings { holds(finding, breach) }
+}
+
+spec fn holds(finding: Finding, breach: Check) -> Bool {
+  finding.rule == breach.rule and finding.from <= breach.from and breach.to <= finding.to
+}
+
+// The findings come in walking order.
+pub fn gather(breaches: [Check], ties: [Tie]) -> List<Finding> {
+  proved require fit(breaches, ties)
+  claim every breach in breaches { includes(result, breach) }
+  claim every finding in result { breaches.has(finding.worst) }
+
+  var findings = List<Finding>()
+  for done, breach in breaches {
+    invariant every earlier in breaches[..done] { includes(findings, earlier) }
+    invariant every finding in findings { breaches.has(finding.worst) }
+
+    if findings.last() is some(latest) and latest.runs_into(breach) {
+      findings[findings.size - 1] = latest.joined(breach, breach.good_ties(ties))
+    } else {
+      findings.push(finding_of(breach, ties))
+    }
+  }
+
+  findings.sorted_by(finding => finding.from)
+}
+
+// A row is reported whole, even if only its end that's on a curve breaks a limit.
+fn finding_of(breach: Check, ties: [Tie]) -> Finding {
+  require breach.to <= ties.size
+  claim holds(result, breach) and result.worst == breach
+
+  var from = breach.from, to = breach.to
+  if breach.rule == :row {
+    while from > 0 and ties[from - 1].condition == :failed { from -= 1 }
+    while to < ties.size and ties[to].condition == :failed { to += 1 }
+  }
+
+  Finding { rule: breach.rule, from, to, worst: breach, good_ties: breach.good_ties(ties) }
+}
+
+// Each joint is a finding of its own, however near the next one is.
+fn Finding.runs_into(self, breach: Check) -> Bool {
+  breach.rule == @rule and @rule != :joint and @from <= breach.from < @to
+}
+
+fn Finding.joined(self, breach: Check, good_ties: Int) -> Finding {
+  to = max(@to, breach.to)
+  is_worse =
+    (breach.needed - good_ties, breach.is_curve) > (@worst.needed - @good_ties, @worst.is_curve)
+  if is_worse { Finding { ..self, to, worst: breach, good_ties } } else { Finding { ..self, to } }
+}
+
+pub fn Finding.place(self) -> Text {
+  if @to - @from == 1 { "Tie {@to}" } else { "Ties {@from + 1}–{@to}" }
+}
+
+pub fn Finding.problem(self) -> Text {
+  length = @worst.to - @worst.from
+  on_curve = if @worst.is_curve { " on a curve" } else { "" }
+  match @rule {
+    :row => "{@to - @from} failed in a row, limit {length - 1}{on_curve}"
+    :stretch => "{@good_ties} sound in a stretch of {length}, needs {@worst.needed}{on_curve}"
+    :joint => "{@good_ties} sound at a joint, needs {@worst.needed}{on_curve}"
+  }
+}
+
+// Why a finding is still there after the work.
+pub fn Finding.obstacle(self) -> Text {
+  length = @worst.to - @worst.from
+  if @worst.needed > length {
+    "The limit asks for {@worst.needed} sound ties out of {length}."
+  } else {
+    "Only replacing locked ties would clear it."
+  }
+}
