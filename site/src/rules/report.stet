@@ -1,0 +1,78 @@
+// All that the page works out from a survey. The views only draw this.
+import ./bundles { Drop, is_ascending, place_drops, supplies }
+import ./checks { all_checks, breaches }
+import ./cover { tally }
+import ./findings { Finding, gather, includes }
+import ./plan { choose, does_the_job, is_exhausted, renewed }
+import ./survey { Survey }
+import ./track { Tie }
+
+pub data Report {
+  findings: List<Finding>,
+  picks: List<Bool>,
+  // The places of the picked ties, in walking order.
+  list: List<Size>,
+  after: List<Tie>,
+  // What's still in breach after the work.
+  unmet: List<Finding>,
+  drops: List<Drop>,
+}
+
+pub fn report_for(survey: Survey) -> Report {
+  spec limits = all_checks(survey.ties, survey.limits)
+
+  // Every breach is shown.
+  claim every check in limits {
+    check.passes(survey.ties) or includes(result.findings, check)
+  }
+
+  // The work clears each limit, or else it's named. None is named while more could be done for it.
+  claim does_the_job(result.picks, survey.ties, limits)
+  claim result.after == renewed(survey.ties, result.picks)
+  claim every check in limits { check.passes(result.after) or includes(result.unmet, check) }
+  claim every finding in result.unmet {
+    limits.has(finding.worst)
+      and not finding.worst.passes(result.after)
+      and is_exhausted(result.picks, survey.ties, finding.worst)
+  }
+
+  // The list has just the picked ties, and no shorter one would do.
+  claim is_list_of(result.list, result.picks)
+  claim every rival: List<Bool> {
+    if does_the_job(rival, survey.ties, limits) { result.list.size <= tally(rival, 0, rival.size) }
+  }
+
+  // The bundles hold enough.
+  claim supplies(result.drops, result.list, survey.bundle_size, survey.carry())
+  claim result.drops.size * survey.bundle_size >= result.list.size
+
+  checks = all_checks(survey.ties, survey.limits)
+  picks = choose(survey.ties, checks)
+  list = places_of(picks)
+  after = renewed(survey.ties, picks)
+  findings = gather(breaches(checks, survey.ties), survey.ties)
+  unmet = gather(breaches(checks, after), after)
+  drops = place_drops(list, survey.bundle_size, survey.carry())
+  Report { findings, picks, list, after, unmet, drops }
+}
+
+spec fn is_list_of(list: [Size], picks: [Bool]) -> Bool {
+  is_ascending(list)
+    and (every at in list { at < picks.size and picks[at] })
+    and (every at in 0..picks.size {
+      if picks[at] { list.has(at) }
+    })
+}
+
+fn places_of(picks: [Bool]) -> List<Size> {
+  claim is_list_of(result, picks) and result.size == tally(picks, 0, picks.size)
+
+  var list = List<Size>()
+  for at, is_picked in picks {
+    invariant is_list_of(list, picks[..at]) and list.size == tally(picks, 0, at)
+
+    if is_picked { list.push(at) }
+  }
+
+  list
+}

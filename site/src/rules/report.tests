@@ -1,0 +1,34 @@
+import ./sample { sample_survey }
+import ./sketch { sketch, small_limits }
+
+test "a report has the list, its bundles and what's left in breach" {
+  ties = sketch("...FFFFF....FFF....FFFFF...", locks: "            LLL")
+  survey = Survey { name: "", ties, limits: small_limits, spacing: 24, longest_carry: 15 }
+  report = report_for(survey)
+  expect report.findings.filter(it => it.rule == :row).map(it => it.place())
+    == ["Ties 4–8", "Ties 13–15", "Ties 20–24"]
+  expect report.list == [5, 21]
+  expect report.unmet.map(it => it.place()) == ["Ties 13–15"]
+
+  // The two are 32 feet apart, so one bundle does for both only with a carry of 16.
+  expect report.drops.map(drop => drop.at) == [5, 21]
+  expect report_for(Survey { ..survey, longest_carry: 16 }).drops.map(drop => drop.at) == [13]
+}
+
+test "on a whole mile, no worn tie is listed where a failed one nearby would do" {
+  survey = sample_survey()
+  report = report_for(survey)
+  checks = all_checks(survey.ties, survey.limits)
+  worn = report.list.filter(at => survey.ties[at].condition == :worn)
+  expect not worn.is_empty()
+  for at in worn {
+    nearby = checks.filter(check => check.from <= at < check.to)
+    for other in max(at - 24, 0)..min(at + 24, survey.ties.size) {
+      if report.after[other].condition != :failed or report.after[other].is_locked { continue }
+      var swapped = copy report.after
+      swapped[at].condition = :worn
+      swapped[other].condition = :sound
+      expect nearby.any(check => not check.passes(swapped))
+    }
+  }
+}

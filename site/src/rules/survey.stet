@@ -1,0 +1,49 @@
+// All that the inspector enters. This is what's saved.
+import json { Json }
+import ./bundles { BundleSize }
+import ./limits { Limits }
+import ./track { Tie }
+
+// That's about three miles, which the page can still replan at each stroke.
+const most_ties = 10_000
+
+// A spacing counts in hundredths of an inch.
+const units_per_foot = 1200
+
+pub type TrackLength = Int where 1 <= it <= most_ties, "Enter a whole number from 1 to 10,000."
+pub type Track = List<Tie> where 1 <= it.size <= most_ties
+pub type Inches = Decimal(2)
+pub type Spacing = Inches where 10 <= it <= 60, "Enter from 10 to 60 inches."
+pub type Feet = Int where 0 <= it <= 5280, "Enter a whole number from 0 to 5,280."
+
+pub data Survey {
+  name: Text,
+  ties: Track,
+  limits: Limits = Limits {},
+  // This is from the center of one tie to the center of the next.
+  spacing: Spacing = 19.5,
+  bundle_size: BundleSize = 16,
+  // No new tie is to be carried further than this from its bundle.
+  longest_carry: Feet = 250,
+}
+
+pub Survey is Json
+
+pub fn blank_survey(name: Str, length: TrackLength) -> Survey {
+  Survey { name, ties: List.filled(length, Tie {}) }
+}
+
+// A distance in ties, to the nearest foot.
+pub fn feet(ties: Int, spacing: Spacing) -> Int {
+  (ties * spacing.units + units_per_foot / 2) / units_per_foot
+}
+
+// The longest carry in whole ties.
+pub fn Survey.carry(self) -> Size {
+  claim result * @spacing.units <= @longest_carry * units_per_foot < (result + 1) * @spacing.units
+
+  @longest_carry * units_per_foot / @spacing.units
+}
+
+expect feet(3250, 19.5) == 5281 and feet(1, 19.5) == 2
+expect blank_survey("", 1).carry() == 153
