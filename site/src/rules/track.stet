@@ -21,3 +21,18 @@ pub data Tie {
 pub Tie is Json
 
 pub fn Tie.is_replaceable(self) -> Bool { @condition != :sound and not @is_locked }
+
+// The unbroken ranges of ties that pass a test, such as a track's curves.
+pub fn runs_of(ties: [Tie], is_in: fn(Tie) -> Bool) -> List<(Size, Size)> {
+  var runs = List<(Size, Size)>()
+  for at, tie in ties {
+    if not is_in(tie) { continue }
+    if runs.last() is some((from, to)) and to == at {
+      runs[runs.size - 1] = (from, at + 1)
+    } else {
+      runs.push((at, at + 1))
+    }
+  }
+
+  runs
+}

@@ -1,0 +1,26 @@
+// The screen wraps the track into rows, as a page wraps a line of text.
+
+pub type RowLength = Int where 1 <= it <= 200
+
+// The columns that a range of ties covers in one row, and whether it goes on in the rows beside it.
+pub data Piece { from: Int, to: Int, began_earlier: Bool, goes_on: Bool }
+
+pub fn piece_of(from: Size, to: Size, row_start: Size, length: RowLength) -> Piece? {
+  // A column is covered just when its tie is in the range, so nothing is lost where a row ends.
+  claim every column in 0..length {
+    (from <= row_start + column < to) == (result is some(piece) and piece.from <= column < piece.to)
+  }
+
+  (first, end) = (Int(from) - row_start, Int(to) - row_start)
+  if end <= 0 or first >= length { return none }
+  Piece {
+    from: max(first, 0),
+    to: min(end, length),
+    began_earlier: first < 0,
+    goes_on: end > length,
+  }
+}
+
+expect piece_of(18, 23, 0, 20) == Piece { from: 18, to: 20, began_earlier: false, goes_on: true }
+expect piece_of(18, 23, 20, 20) == Piece { from: 0, to: 3, began_earlier: true, goes_on: false }
+expect piece_of(18, 20, 20, 20) is none and piece_of(20, 22, 0, 20) is none

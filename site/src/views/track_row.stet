@@ -1,0 +1,66 @@
+// One row of the track, seen from above.
+import icons { Icon }
+import ../desk
+import ../rules/findings { Finding }
+import ../rules/rows { Piece, RowLength, piece_of }
+import ../rules/track { Tie }
+
+pub view TrackRow(start: Size, length: RowLength) {
+  live end = min(start + length, desk.survey.ties.size)
+
+  <div class="track-row">
+    <div class="ballast" style.--from="0" style.--to={@end - start}></div>
+    for (from, to) in desk.curves key from {
+      piece = piece_of(from, to, start, length) else continue
+      <Band piece={piece} class="curve"><span>"Curve"</span></Band>
+    }
+    <div class="ties">
+      for at in start..@end {
+        <Crosstie number={at + 1} tie={desk.survey.ties[at]} is_picked={desk.report.picks[at]}/>
+      }
+    </div>
+    <div class="rails" style.--from="0" style.--to={@end - start}></div>
+    for at in start..@end by 10 {
+      <span class="tie-number" style.--from={at - start}>"{at + 1}"</span>
+    }
+    for index, finding in desk.report.findings key index {
+      piece = piece_of(finding.from, finding.to, start, length) else continue
+      <Highlight finding={finding} piece={piece}/>
+    }
+    for index, drop in desk.report.drops key index {
+      if not (start <= drop.at < @end) { continue }
+      <span class="drop" style.--from={drop.at - start}>
+        <Icon name={icons.layers}/>"{index + 1}"
+      </span>
+    }
+  </div>
+}
+
+view Crosstie(number: Int, tie: Tie, is_picked: Bool) {
+  <div
+    class="tie {tie.condition.name}"
+    class.joint={tie.has_joint}
+    class.locked={tie.is_locked}
+    class.picked={is_picked}
+    data-tie={number}
+  ></div>
+}
+
+view Highlight(finding: Finding, piece: Piece) {
+  <Band piece={piece} class="breach of-{finding.rule.name}">
+    if finding.rule == :stretch { <span>{finding.problem()}</span> }
+  </Band>
+}
+
+view Band(piece: Piece, children: view(), ...div) {
+  <div
+    class="band"
+    class.began-earlier={piece.began_earlier}
+    class.goes-on={piece.goes_on}
+    style.--from={piece.from}
+    style.--to={piece.to}
+    ...
+  >
+    children()
+  </div>
+}
