@@ -1,7 +1,10 @@
+import widgets/tooltips
 import ./views/strip { Strip }
+import ./views/toolbar { Toolbar }
 
 view Page() {
   <div class="app">
-    <main><Strip/></main>
+    <main><Toolbar/><Strip/></main>
+    <tooltips.Tooltips/>
   </div>
 }

@@ -1,11 +1,63 @@
-// The survey that's open, and what follows from it.
+// The survey that's open, what follows from it, and every way to change it.
 import storage
+import extra/undo { History }
+import ./rules/brushes { Stroke }
 import ./rules/report { report_for }
 import ./rules/sample { sample_survey }
+import ./rules/survey { Survey }
 import ./rules/track { runs_of }
 
-live saved = storage.slot("survey", sample_survey())
+live saved = storage.slot("survey", sample_survey(), on.outside_change: forget_edits())
+var history = History<Survey>.new(max_steps: 200)
 
-pub live survey = @saved.value
+// A stroke is shown while it's being drawn, and saved as one step when it ends.
+pub var stroke: Stroke? = none
+
+pub live survey = if @stroke is some(stroke) { painted(@saved.value, stroke) } else { @saved.value }
 pub live report = report_for(@survey)
 pub live curves = runs_of(@survey.ties, tie => tie.is_curve)
+pub live can_undo = @history.can_undo()
+pub live can_redo = @history.can_redo()
+
+fn painted(before: Survey, drawn: Stroke) -> Survey {
+  Survey { ..before, ties: drawn.applied_to(before.ties) }
+}
+
+// Saves a change as a step that can be undone, unless it changes nothing.
+pub fn change(make_change: fn(edit Survey)) {
+  @stroke = none
+  var changed = copy @saved.value
+  @history.change(edit changed, make_change)
+  @saved.set(changed)
+}
+
+pub fn paint(drawn: Stroke) { change(it => it = painted(it, drawn)) }
+
+pub fn begin_stroke(drawn: Stroke) { @stroke = drawn }
+
+pub fn extend_stroke(to: Size) {
+  if @stroke is some(stroke) and stroke.ended != to { @stroke = Stroke { ..stroke, ended: to } }
+}
+
+pub fn finish_stroke() { paint(@stroke else return) }
+
+pub fn cancel_stroke() { @stroke = none }
+
+// In the middle of a stroke, it's that stroke that's taken back.
+pub fn undo() {
+  if @stroke is not none { return cancel_stroke() }
+  var earlier = copy @saved.value
+  if @history.undo(edit earlier) { @saved.set(earlier) }
+}
+
+pub fn redo() {
+  @stroke = none
+  var later = copy @saved.value
+  if @history.redo(edit later) { @saved.set(later) }
+}
+
+// Once another tab has changed the survey, an Undo here would erase its work.
+fn forget_edits() {
+  @stroke = none
+  @history.clear()
+}

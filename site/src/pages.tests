@@ -32,3 +32,22 @@ pub fn ties_under(tab: BrowserTab, selector: Str) -> (Int, Int) {
   end = first + mark.width * 50.0 / rows.width
   (first.round().to_int_clamped(0, 9999) + 1, end.round().to_int_clamped(0, 9999))
 }
+
+// Where a tie is, in pixels from the corner of the first row.
+pub fn place_of(tab: BrowserTab, number: Int) -> (F64, F64) {
+  width = tab.bounding_box(css(".rows")).width
+  ((F64((number - 1) % 50) + 0.5) * width / 50.0, F64((number - 1) / 50 * 108 + 50))
+}
+
+pub fn point_at_tie(tab: BrowserTab, number: Int) {
+  (x, y) = place_of(tab, number)
+  tab.point_at(css(".rows"), x, y)
+}
+
+pub fn paint(tab: BrowserTab, brush: Str, from: Int, to: Int) {
+  tab.click(css(".brushes button", text: brush))
+  point_at_tie(tab, from)
+  tab.pointer_down()
+  point_at_tie(tab, to)
+  tab.pointer_up()
+}

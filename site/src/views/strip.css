@@ -7,3 +7,6 @@
   border-radius: var(--radius);
   background: var(--card);
 }
+
+/* A finger paints sideways, and scrolls up and down. */
+.rows { cursor: crosshair; touch-action: pan-y pinch-zoom; user-select: none; -webkit-user-select: none }

@@ -1,7 +1,12 @@
 // The whole track, wrapped into rows that fit the window.
 import ../desk
+import ../rules/brushes { Stroke }
 import ../rules/rows { RowLength }
+import ../screen
 import ./track_row { TrackRow }
+
+// This is in pixels, and matches track_row.css.
+const row_pitch = 108
 
 table row_length_for(window_width: Int) -> RowLength {
   0..=559     => 20
@@ -20,11 +25,45 @@ pub view Strip() {
     }
   }
 
-  <div id="strip">
-    <div class="rows" style.--columns={@row_length}>
-      for row in 0..desk.survey.ties.size.ceil_div(@row_length) row_height 108 {
-        <TrackRow start={row * @row_length} length={@row_length}/>
-      }
-    </div>
+  <div id="strip"><Rows row_length={@row_length}/></div>
+}
+
+// The pointer is heard here and not on the ties, which come and go as the strip scrolls.
+view Rows(row_length: RowLength) {
+  // This is the pointer that's drawing the stroke, so that a second finger can't disturb it.
+  var painter = 0
+
+  fn press(event: PointerEvent) {
+    at = tie_under(event, row_length)
+    if event.button != 0 or desk.stroke is not none or at >= desk.survey.ties.size { return }
+    @painter = event.id
+    screen.put_cursor(at)
+    desk.begin_stroke(Stroke { brush: screen.brush, began: screen.cursor, ended: screen.cursor })
+  }
+
+  fn drag(event: PointerEvent) {
+    if desk.stroke is none or event.id != @painter { return }
+    screen.put_cursor(tie_under(event, row_length))
+    desk.extend_stroke(screen.cursor)
+  }
+
+  <div
+    class="rows"
+    style.--columns={row_length}
+    on.pointerdown={press(event)}
+    on.pointermove={drag(event)}
+    on.pointerup={if event.id == @painter { desk.finish_stroke() }}
+    on.pointercancel={desk.cancel_stroke()}
+  >
+    for row in 0..desk.survey.ties.size.ceil_div(row_length) row_height 108 {
+      <TrackRow start={row * row_length} length={row_length}/>
+    }
   </div>
+}
+
+// The answer may be past the end of the track.
+fn tie_under(event: PointerEvent, row_length: RowLength) -> Int {
+  row = event.y.to_int_clamped(0, 1 << 30) / row_pitch
+  column = (event.x / event.width * F64(row_length)).floor().to_int_clamped(0, row_length - 1)
+  row * row_length + column
 }

@@ -8,7 +8,7 @@
 }
 
 /* Each of these covers the columns from --from up to --to. */
-.ballast, .rails, .band {
+.ballast, .rails, .band, .cursor {
   position: absolute;
   box-sizing: border-box;
   left: calc(var(--from) * var(--column));
@@ -104,6 +104,8 @@
 
 .began-earlier { border-left: 0; border-top-left-radius: 0; border-bottom-left-radius: 0 }
 .goes-on { border-right: 0; border-top-right-radius: 0; border-bottom-right-radius: 0 }
+
+.cursor { top: 18px; height: 66px; border: 2px solid var(--foreground); border-radius: 5px }
 
 .drop {
   position: absolute;

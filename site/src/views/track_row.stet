@@ -4,6 +4,7 @@ import ../desk
 import ../rules/findings { Finding }
 import ../rules/rows { Piece, RowLength, piece_of }
 import ../rules/track { Tie }
+import ../screen
 
 pub view TrackRow(start: Size, length: RowLength) {
   live end = min(start + length, desk.survey.ties.size)
@@ -26,6 +27,13 @@ pub view TrackRow(start: Size, length: RowLength) {
     for index, finding in desk.report.findings key index {
       piece = piece_of(finding.from, finding.to, start, length) else continue
       <Highlight finding={finding} piece={piece}/>
+    }
+    if start <= screen.cursor < @end {
+      <div
+        class="cursor"
+        style.--from={screen.cursor - start}
+        style.--to={screen.cursor - start + 1}
+      ></div>
     }
     for index, drop in desk.report.drops key index {
       if not (start <= drop.at < @end) { continue }

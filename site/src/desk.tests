@@ -1,0 +1,85 @@
+import test_tabs { css, open_tab }
+import ./pages { drawn, open_track, place_of, point_at_tie }
+import ./rules/sketch { sketch }
+
+with test_tabs
+
+const sound_track = sketch(".".repeat(60))
+
+test "a stroke paints every tie that it spans, across rows and backward, and is saved" {
+  tab = open_track(sound_track)
+  pages.paint(tab, "Failed", 49, 52)
+  pages.paint(tab, "Worn", 7, 5)
+  pages.paint(tab, "Sound", 6, 6)
+  tab.reload()
+  expect drawn(tab, "failed") == [49, 50, 51, 52]
+  expect drawn(tab, "worn") == [5, 7]
+}
+
+test "curves, locks and joints go on and come off, and leave the condition alone" {
+  tab = open_track(sketch("..w......."))
+  pages.paint(tab, "Curve", 2, 8)
+  pages.paint(tab, "Curve", 7, 10)
+  pages.paint(tab, "Locked", 1, 4)
+  pages.paint(tab, "Locked", 2, 1)
+  pages.paint(tab, "Joint", 1, 3)
+  pages.paint(tab, "Joint", 9, 9)
+  pages.paint(tab, "Joint", 9, 9)
+  expect pages.ties_under(tab, ".band.curve") == (2, 6)
+  expect drawn(tab, "locked") == [3, 4]
+  expect drawn(tab, "joint") == [3] and drawn(tab, "worn") == [3]
+}
+
+test "a stroke is one step to undo, and one that changes nothing is none" {
+  tab = open_track(sound_track)
+  pages.paint(tab, "Sound", 1, 9)
+  pages.paint(tab, "Failed", 70, 70)
+  expect tab.is_disabled("Undo")
+  pages.paint(tab, "Failed", 58, 70)
+  tab.click("Undo")
+  expect drawn(tab, "failed") == [] and tab.is_disabled("Undo")
+  tab.click("Redo")
+  expect drawn(tab, "failed") == [58, 59, 60] and tab.is_disabled("Redo")
+}
+
+test "the plan follows a stroke while it's being drawn" {
+  tab = open_track(sound_track)
+  point_at_tie(tab, 11)
+  tab.pointer_down()
+  point_at_tie(tab, 20)
+  point_at_tie(tab, 15)
+  expect drawn(tab, "failed") == [11, 12, 13, 14, 15] and drawn(tab, "picked") == [13]
+}
+
+test "a finger that scrolls paints nothing, and one that slides along the track paints" {
+  tab = open_track(sketch(".".repeat(1000)))
+  ((x, y), (later_x, _)) = (place_of(tab, 105), place_of(tab, 108))
+  tab.finger_down(css(".rows"), x, y)
+  tab.finger_move(css(".rows"), later_x, y)
+  tab.finger_up()
+  tab.finger_down(css(".rows"), x, y + 108.0)
+  tab.finger_move(css(".rows"), x, y + 20.0)
+  tab.finger_up()
+  expect tab.count(css(".tie.failed")) == 4
+}
+
+test "two tabs share the survey, and neither can undo the other's work" {
+  first = open_track(sound_track)
+  second = open_tab("/")
+  second.resize(1280, 900)
+  pages.paint(first, "Failed", 1, 1)
+  point_at_tie(first, 20)
+  first.pointer_down()
+  pages.paint(second, "Failed", 9, 9)
+  first.pointer_up()
+  expect drawn(first, "failed") == [1, 9] and drawn(second, "failed") == [1, 9]
+  expect first.is_disabled("Undo")
+}
+
+test "painting goes on when the browser can't save it" {
+  tab = open_track(sound_track)
+  tab.set_storage_full(true)
+  pages.paint(tab, "Failed", 1, 1)
+  pages.paint(tab, "Failed", 9, 9)
+  expect drawn(tab, "failed") == [1, 9]
+}

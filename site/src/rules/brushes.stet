@@ -1,0 +1,44 @@
+// What a stroke of each brush does to the track.
+import ./track { Tie }
+
+pub table Brush | label: Str {
+  sound         | "Sound"
+  worn          | "Worn"
+  failed        | "Failed"
+  curve         | "Curve"
+  joint         | "Joint"
+  locked        | "Locked"
+}
+
+// A stroke covers every tie between where it began and where it ended, in either direction, so
+// however fast the pointer moves, no tie is skipped.
+pub data Stroke { brush: Brush, began: Size, ended: Size }
+
+// Joints don't come side by side, so that brush only touches the tie where it ends.
+fn Stroke.covers(self, at: Int) -> Bool {
+  if @brush == :joint { at == @ended } else { min(@began, @ended) <= at <= max(@began, @ended) }
+}
+
+// A curve or a lock is rubbed out by a stroke that begins on one.
+pub fn Stroke.applied_to(self, ties: [Tie]) -> List<Tie> {
+  claim result.size == ties.size
+  claim every at in 0..ties.size { @covers(at) or result[at] == ties[at] }
+
+  first = ties.get(@began) else return ties
+  List.filled_by(ties.size, at => if @covers(at) {
+    @brush.painted(ties[at], first)
+  } else {
+    ties[at]
+  })
+}
+
+fn Brush.painted(self, tie: Tie, first: Tie) -> Tie {
+  match self {
+    :sound => Tie { ..tie, condition: :sound }
+    :worn => Tie { ..tie, condition: :worn }
+    :failed => Tie { ..tie, condition: :failed }
+    :curve => Tie { ..tie, is_curve: not first.is_curve }
+    :joint => Tie { ..tie, has_joint: not tie.has_joint }
+    :locked => Tie { ..tie, is_locked: not first.is_locked }
+  }
+}

@@ -1,0 +1,48 @@
+import icons { Icon }
+import ../desk
+import ../rules/brushes { Brush }
+import ../screen
+
+table tip_for(brush: Brush) -> Str {
+  :sound  => "Holds gauge and surface"
+  :worn   => "Not failed, but doesn't count as sound"
+  :failed => "Broken, rotten or won't hold a spike"
+  :curve  => "Drag to mark a curve. Start on one to rub it out"
+  :joint  => "Click the tie nearest a rail joint. Click again to remove it"
+  :locked => "Can't be replaced, as under a crossing. Start on one to unlock"
+}
+
+pub view Toolbar() {
+  <div class="toolbar">
+    <div class="brushes" role="group" aria-label="Brush">
+      for brush in Brush.all {
+        <button
+          aria-pressed={brush == screen.brush}
+          data-tip={tip_for(brush)}
+          on.click={screen.choose_brush(brush)}
+        >
+          <span class="swatch for-{brush.name}"></span>
+          {brush.label}
+        </button>
+      }
+    </div>
+    <button
+      class="ghost icon"
+      aria-label="Undo"
+      data-tip="Undo"
+      disabled={not desk.can_undo}
+      on.click={desk.undo()}
+    >
+      <Icon name={icons.undo_2}/>
+    </button>
+    <button
+      class="ghost icon"
+      aria-label="Redo"
+      data-tip="Redo"
+      disabled={not desk.can_redo}
+      on.click={desk.redo()}
+    >
+      <Icon name={icons.redo_2}/>
+    </button>
+  </div>
+}
