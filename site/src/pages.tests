@@ -51,3 +51,11 @@ pub fn paint(tab: BrowserTab, brush: Str, from: Int, to: Int) {
   point_at_tie(tab, to)
   tab.pointer_up()
 }
+
+pub fn enter(tab: BrowserTab, field: Str, text: Str) {
+  tab.type(field, text)
+  tab.press("enter")
+}
+
+// The breaches, the ties to replace, the bundles and the limits that can't be met.
+pub fn figures(tab: BrowserTab) -> Text { tab.texts(css("main .figure")).join(" ") }

@@ -39,3 +39,28 @@ spec fn is_as_strict(standard: Standard, other: Standard) -> Bool {
     and standard.sound_in_stretch >= other.sound_in_stretch
     and standard.sound_at_joint >= other.sound_at_joint
 }
+
+pub fn Limits.joint_ties(self) -> Int { 2 * @joint_reach + 1 }
+
+// Entries that are allowed, but are probably slips.
+pub fn Limits.cautions(self) -> List<Text> {
+  strictest = @standard(true)
+  var cautions = List<Text>()
+  if strictest != @curve {
+    cautions.push(
+      "A curve value is looser than the straight one, so the straight one is used on curves too."
+    )
+  }
+
+  if strictest.sound_in_stretch > @stretch {
+    cautions.push("A stretch of {@stretch} can't hold {strictest.sound_in_stretch} sound ties.")
+  }
+
+  if strictest.sound_at_joint > @joint_ties() {
+    cautions.push(
+      "A joint can't have {strictest.sound_at_joint} sound ties out of {@joint_ties()}."
+    )
+  }
+
+  cautions
+}

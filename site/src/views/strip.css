@@ -1,6 +1,7 @@
 #strip {
   flex: 1;
   min-height: 0;
+  max-height: var(--list-height);
   overflow-y: auto;
   padding: 0.5rem 0.75rem;
   border: 1px solid var(--border);

@@ -1,0 +1,114 @@
+// The railroad's limits, and how new ties are delivered.
+import ../desk
+import ../rules/limits { Standard, TieCount }
+
+pub view Settings() {
+  live limits = desk.survey.limits
+
+  <aside aria-label="Limits and bundles">
+    <section>
+      <h2>"Your railroad's limits"</h2>
+      <div class="standards">
+        <div class="names" aria-hidden="true">
+          <span></span>
+          <span>"Failed in a row" <small>"at most"</small></span>
+          <span>"Sound in a stretch" <small>"at least, in any {@limits.stretch}"</small></span>
+          <span>"Sound at a joint" <small>"at least, out of {@limits.joint_ties()}"</small></span>
+        </div>
+        <StandardFields
+          title="Straight"
+          standard={@limits.straight}
+          on.change={desk.change(it => it.limits.straight = value)}
+        />
+        <StandardFields
+          title="Curve"
+          standard={@limits.curve}
+          on.change={desk.change(it => it.limits.curve = value)}
+        />
+      </div>
+      for caution in @limits.cautions() {
+        <p class="caution" role="alert">{caution}</p>
+      }
+      <label>
+        "Ties in a stretch"
+        <input
+          type="number"
+          min="1"
+          value={@limits.stretch}
+          on.change={desk.change(it => it.limits.stretch = value)}
+        />
+      </label>
+      <label>
+        "Ties each side of a joint"
+        <input
+          type="number"
+          min="0"
+          value={@limits.joint_reach}
+          on.change={desk.change(it => it.limits.joint_reach = value)}
+        />
+      </label>
+      <p class="note">
+        "Anything that touches a curve is held to the curve's values. "
+        "The starting numbers are only examples."
+      </p>
+    </section>
+    <Delivery/>
+  </aside>
+}
+
+view StandardFields(title: Str, standard: Standard, on.change: Standard) {
+  <div class="standard">
+    <strong>{title}</strong>
+    <CountField
+      label="{title}: most failed in a row"
+      count={standard.failed_in_row}
+      on.change={on.change(Standard { ..standard, failed_in_row: value })}
+    />
+    <CountField
+      label="{title}: least sound in a stretch"
+      count={standard.sound_in_stretch}
+      on.change={on.change(Standard { ..standard, sound_in_stretch: value })}
+    />
+    <CountField
+      label="{title}: least sound at a joint"
+      count={standard.sound_at_joint}
+      on.change={on.change(Standard { ..standard, sound_at_joint: value })}
+    />
+  </div>
+}
+
+view CountField(label: Str, count: TieCount, on.change: TieCount) {
+  <input type="number" min="0" aria-label={label} value={count} on.change={on.change(value)}/>
+}
+
+view Delivery() {
+  <section>
+    <h2>"New ties"</h2>
+    <label>
+      "Ties in a bundle"
+      <input
+        type="number"
+        min="1"
+        value={desk.survey.bundle_size}
+        on.change={desk.change(it => it.bundle_size = value)}
+      />
+    </label>
+    <label>
+      "Longest carry, feet"
+      <input
+        type="number"
+        min="0"
+        value={desk.survey.longest_carry}
+        on.change={desk.change(it => it.longest_carry = value)}
+      />
+    </label>
+    <label>
+      "Tie spacing, inches"
+      <input
+        inputmode="decimal"
+        value={desk.survey.spacing}
+        on.change={desk.change(it => it.spacing = value)}
+      />
+    </label>
+  </section>
+}

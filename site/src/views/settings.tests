@@ -1,0 +1,71 @@
+import test_tabs { css }
+import ../pages { drawn, enter, figures, open_track }
+import ../rules/sketch { sketch }
+
+with test_tabs
+
+test "the limits on a row apply to their own kind of track" {
+  tab = open_track(sketch("...FFF......FFF...", curves: "          cccccccc"))
+  enter(tab, "Straight: most failed in a row", "3")
+  expect drawn(tab, "picked") == [14]
+  enter(tab, "Curve: most failed in a row", "0")
+  expect drawn(tab, "picked") == [13, 14, 15]
+  tab.click("Undo")
+  expect tab.value("Curve: most failed in a row") == "1"
+}
+
+test "the limits on a stretch change the plan" {
+  tab = open_track(sketch("...www.........www...", curves: "              ccccccc"))
+  expect figures(tab) == "0 0 0 0"
+  enter(tab, "Curve: least sound in a stretch", "6")
+  expect drawn(tab, "picked") == [16, 17, 18]
+  enter(tab, "Straight: least sound in a stretch", "4")
+  expect figures(tab) == "2 4 1 0"
+  enter(tab, "Ties in a stretch", "8")
+  expect figures(tab) == "1 1 1 0"
+}
+
+test "the limits at a joint change the plan" {
+  tab = open_track(sketch("...w......w...", curves: "         ccc", joints: "   j      j"))
+  enter(tab, "Curve: least sound at a joint", "3")
+  expect drawn(tab, "picked") == [11]
+  enter(tab, "Straight: least sound at a joint", "3")
+  expect drawn(tab, "picked") == [4, 11]
+  enter(tab, "Ties each side of a joint", "2")
+  expect drawn(tab, "picked") == []
+}
+
+test "the bundles follow their size, the carry and the spacing" {
+  // Ties 6 and 16 are replaced, which are 20 feet apart.
+  tab = open_track(sketch("...FFFFF.....FFFFF..."))
+  enter(tab, "Longest carry, feet", "9")
+  expect figures(tab) == "4 2 2 0"
+  enter(tab, "Tie spacing, inches", "21.5")
+  expect figures(tab) == "4 2 1 0"
+  enter(tab, "Ties in a bundle", "1")
+  expect figures(tab) == "4 2 2 0"
+}
+
+test "an entry that isn't a count changes nothing" {
+  tab = open_track(sketch("...FFFFF..."))
+  for text in ["", "0", "-3", "2.5", "201"] {
+    enter(tab, "Ties in a bundle", text)
+    tab.press("tab")
+    expect tab.value("Ties in a bundle") == "16" and tab.is_disabled("Undo")
+  }
+}
+
+test "limits that look like slips are pointed out" {
+  tab = open_track(sketch("........"))
+  enter(tab, "Curve: least sound in a stretch", "6")
+  enter(tab, "Curve: least sound at a joint", "3")
+  expect tab.count(css(".caution")) == 0
+  enter(tab, "Straight: least sound in a stretch", "7")
+  enter(tab, "Curve: least sound at a joint", "4")
+  expect tab.texts(css(".caution")) == [
+    "A curve value is looser than the straight one, so the straight one is used on curves too.",
+    "A stretch of 6 can't hold 7 sound ties.",
+    "A joint can't have 4 sound ties out of 3.",
+  ]
+  expect figures(tab) == "1 0 0 1"
+}

@@ -1,0 +1,32 @@
+.summary { display: grid; grid-template-columns: repeat(4, 1fr); gap: 0.5rem; margin: 0 }
+
+.summary > div {
+  display: grid;
+  grid-template-columns: auto 1fr;
+  align-items: center;
+  column-gap: 0.65rem;
+  padding: 0.45rem 0.75rem;
+  border: 1px solid var(--border);
+  border-radius: var(--radius);
+  background: var(--card);
+  line-height: 1.25;
+}
+
+dt { font-weight: 600; color: var(--foreground) }
+dd { margin: 0 }
+.figure { grid-area: 1 / 1 / 3; font-size: 1.85rem; font-weight: 700; font-variant-numeric: tabular-nums }
+.detail { color: var(--muted-foreground); font-size: 0.78rem }
+
+.found .figure { color: var(--breach) }
+.listed .figure { color: var(--paint) }
+.dropped .figure { color: var(--new) }
+.summary > .is-bad { border-color: var(--breach); background: var(--breach-bed) }
+.is-bad * { color: var(--breach-text) }
+
+@media screen and (width < 760px) {
+  .summary { grid-template-columns: 1fr 1fr }
+  .summary > div { column-gap: 0.45rem; padding-inline: 0.5rem }
+  .figure { font-size: 1.35rem }
+  dt { font-size: 0.8rem }
+  .detail { font-size: 0.7rem }
+}

@@ -1,0 +1,32 @@
+// The four figures that sum up the job.
+import ../desk
+
+pub view Summary() {
+  live listed = desk.report.list.size
+  live failed = desk.report.list.count(at => desk.survey.ties[at].condition == :failed)
+  live dropped = desk.report.drops.size * desk.survey.bundle_size
+  live unmet = desk.report.unmet.size
+
+  <dl class="summary">
+    <Figure label="Breaches found" value={desk.report.findings.size} class="found">
+      "in {desk.survey.ties.size.with_noun("tie", "ties")}"
+    </Figure>
+    <Figure label="Ties to replace" value={@listed} class="listed">
+      "{@failed.with_commas()} failed, {(@listed - @failed).with_commas()} worn"
+    </Figure>
+    <Figure label="Bundles to drop" value={desk.report.drops.size} class="dropped">
+      "{@dropped.with_noun("tie", "ties")}, {(@dropped - @listed).with_commas()} spare"
+    </Figure>
+    <Figure label="Can't be met" value={@unmet} class="unmet" class.is-bad={@unmet > 0}>
+      if @unmet == 0 { "the list clears every limit" } else { "left after the work" }
+    </Figure>
+  </dl>
+}
+
+view Figure(label: Str, value: Int, children: view(), ...div) {
+  <div ...>
+    <dt>{label}</dt>
+    <dd class="figure">{value.with_commas()}</dd>
+    <dd class="detail">children()</dd>
+  </div>
+}
