@@ -27,3 +27,9 @@
   /* On a small screen, this is the height of the track and of the lists. */
   --list-height: 65dvh;
 }
+
+/* These are small copies of the marks on the track, for the key and the lists. */
+.sign { display: inline-block; flex: none; box-sizing: border-box; width: 20px; height: 13px }
+.for-row-breach { border: 2px solid var(--breach); border-radius: 3px; background: #ff3b3026 }
+.for-stretch-breach { border-top: 2px solid var(--breach); border-radius: 0 0 4px 4px; background: var(--breach-bed) }
+.for-joint-breach { border: 2px solid var(--joint-breach); border-radius: 7px }

@@ -1,8 +1,12 @@
+import widgets/tabs
 import widgets/tooltips
+import ./screen { Tab }
+import ./views/breach_list { BreachList }
 import ./views/masthead { Masthead }
 import ./views/settings { Settings }
 import ./views/strip { Strip }
 import ./views/summary { Summary }
+import ./views/tables { DropList, MarkingList }
 import ./views/toolbar { Toolbar }
 
 view Page() {
@@ -10,10 +14,32 @@ view Page() {
     <Masthead/>
     <main>
       <Summary/>
-      <Toolbar/>
-      <Strip/>
+      <Workspace/>
     </main>
     <Settings/>
     <tooltips.Tooltips/>
   </div>
+}
+
+view Workspace() {
+  <tabs.Tabs
+    id="views"
+    aria-label="Views"
+    items={Tab.all}
+    selected={screen.tab}
+    on.select={screen.choose_tab(value)}
+  >
+    view label(tab) { {tab.label} }
+  </tabs.Tabs>
+  <tabs.Panel id="views" class="panel">
+    match screen.tab {
+      :track => {
+        <Toolbar/>
+        <Strip/>
+      }
+      :breaches => <div class="scroller"><BreachList/></div>
+      :marks => <div class="scroller"><MarkingList/></div>
+      :drops => <div class="scroller"><DropList/></div>
+    }
+  </tabs.Panel>
 }

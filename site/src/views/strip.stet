@@ -25,7 +25,18 @@ pub view Strip() {
     }
   }
 
-  <div id="strip"><Rows row_length={@row_length}/></div>
+  task keep_place {
+    restart on screen.jumps, @row_length
+
+    Window.scroll_to_row("strip", "{screen.first_in_view / @row_length}", 0.0)
+  }
+
+  fn note_scroll(top: F64) {
+    row = (top.to_int_clamped(0, 1 << 30) + row_pitch / 2) / row_pitch
+    screen.note_scroll(row * @row_length)
+  }
+
+  <div id="strip" on.scroll={note_scroll(event.top)}><Rows row_length={@row_length}/></div>
 }
 
 // The pointer is heard here and not on the ties, which come and go as the strip scrolls.
