@@ -2,6 +2,7 @@ import widgets/tabs
 import widgets/tooltips
 import ./screen { Tab }
 import ./views/breach_list { BreachList }
+import ./views/caption { Caption }
 import ./views/masthead { Masthead }
 import ./views/settings { Settings }
 import ./views/strip { Strip }
@@ -36,6 +37,7 @@ view Workspace() {
       :track => {
         <Toolbar/>
         <Strip/>
+        <Caption/>
       }
       :breaches => <div class="scroller"><BreachList/></div>
       :marks => <div class="scroller"><MarkingList/></div>

@@ -11,6 +11,7 @@ pub table Tab | label: Str {
 
 pub var tab = Tab.track
 pub var brush = Brush.failed
+pub var shows_after = false
 
 // The strip keeps this up to date as it scrolls, and scrolls to it when it appears or at a jump.
 pub var first_in_view: Size = 0
@@ -22,6 +23,8 @@ var wanted_cursor: Size = 0
 pub live cursor: Size = min(@wanted_cursor, desk.survey.ties.size - 1)
 
 pub fn choose_brush(chosen: Brush) { @brush = chosen }
+
+pub fn show_after(is_after: Bool) { @shows_after = is_after }
 
 pub fn put_cursor(at: Int) { @wanted_cursor = at.clamp(0, desk.survey.ties.size - 1) }
 

@@ -39,6 +39,20 @@ fn breaches_at(findings: [Finding], at: Size) -> Text {
   broken.map(rule => breach_name(rule)).join(", ")
 }
 
+// All that's known about one tie.
+pub fn describe_tie(survey: Survey, report: Report, at: Size) -> Text {
+  tie = survey.ties[at]
+  var text = "Tie {at + 1} at {feet(at, survey.spacing).with_commas()} ft: {tie.condition.name}"
+  if tie.is_curve { text.add(", on a curve") }
+  if tie.has_joint { text.add(", at a joint") }
+  if tie.is_locked { text.add(", locked") }
+  if report.picks[at] {
+    text.add(". Replace it ({breaches_at(report.findings, at).lower_ascii()})")
+  }
+
+  "{text}."
+}
+
 // A line of the list of bundles.
 pub data Delivery {
   bundle: Int,

@@ -1,6 +1,7 @@
 // The railroad's limits, and how new ties are delivered.
 import ../desk
 import ../rules/limits { Standard, TieCount }
+import ./caption { Key }
 
 pub view Settings() {
   live limits = desk.survey.limits
@@ -53,6 +54,7 @@ pub view Settings() {
       </p>
     </section>
     <Delivery/>
+    <section><h2>"Key"</h2><Key/></section>
   </aside>
 }
 

@@ -48,6 +48,9 @@ view Rows(row_length: RowLength) {
     at = tie_under(event, row_length)
     if event.button != 0 or desk.stroke is not none or at >= desk.survey.ties.size { return }
     @painter = event.id
+
+    // Paint records what was found, and wouldn't show on a tie that's drawn as new.
+    screen.show_after(false)
     screen.put_cursor(at)
     desk.begin_stroke(Stroke { brush: screen.brush, began: screen.cursor, ended: screen.cursor })
   }

@@ -34,3 +34,23 @@ test "a breach that spans two rows is drawn in both" {
   expect ties_under(tab, ".of-stretch.goes-on") == (47, 50)
   expect ties_under(tab, ".of-stretch.began-earlier") == (51, 54)
 }
+
+test "after the work, the new ties show, and only what can't be met is highlighted" {
+  tab = open_track(sketch("...FFFFF....FFF...", locks: "            LLL"))
+  expect tab.count(css(".of-row")) == 2 and ties_under(tab, ".stuck") == (13, 15)
+  tab.click("After the work")
+  expect drawn(tab, "new") == [6] and drawn(tab, "picked") == []
+  expect ties_under(tab, ".band.breach") == (13, 15)
+
+  // Painting goes back to the track as it was found.
+  pages.paint(tab, "Worn", 1, 1)
+  expect drawn(tab, "new") == [] and drawn(tab, "picked") == [6]
+}
+
+test "the caption describes the tie that was last touched" {
+  tab = open_track(sketch("...FFFFF.......", curves: "              c", joints: "              j"))
+  pages.paint(tab, "Failed", 6, 6)
+  expect tab.is_visible("Tie 6 at 10 ft: failed. Replace it (failed in a row, weak stretch).")
+  pages.paint(tab, "Locked", 15, 15)
+  expect tab.is_visible("Tie 15 at 28 ft: sound, on a curve, at a joint, locked.")
+}

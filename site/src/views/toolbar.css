@@ -1,5 +1,7 @@
 .toolbar { display: flex; flex-wrap: wrap; align-items: center; gap: 0.4rem 0.25rem }
 
+.segmented { margin-left: auto }
+
 .brushes { display: flex; gap: 0.25rem }
 .brushes button { padding-inline: 0.6rem }
 

@@ -44,5 +44,13 @@ pub view Toolbar() {
     >
       <Icon name={icons.redo_2}/>
     </button>
+    <div class="segmented" role="group" aria-label="Show the track">
+      <button aria-pressed={not screen.shows_after} on.click={screen.show_after(false)}>
+        "As found"
+      </button>
+      <button aria-pressed={screen.shows_after} on.click={screen.show_after(true)}>
+        "After the work"
+      </button>
+    </div>
   </div>
 }

@@ -56,6 +56,7 @@
 .sound { --wood: var(--sound-wood) }
 .worn { --wood: var(--worn-wood) }
 .failed { --wood: var(--failed-wood) }
+.new { --wood: linear-gradient(var(--new), var(--new)) }
 .locked { --cover: var(--planks) }
 
 .picked::after {
@@ -100,6 +101,22 @@
 
 @container (width < 7rem) {
   .of-stretch span { visibility: hidden }
+}
+
+.stuck { top: 78px; height: 4px; display: flex; justify-content: center; background: var(--foreground) }
+.stuck.began-earlier { justify-content: start }
+.stuck.goes-on { justify-content: end }
+
+.stuck span {
+  z-index: 1;
+  height: 16px;
+  margin-top: -4px;
+  padding: 0 5px;
+  border-radius: 4px;
+  background: var(--foreground);
+  color: var(--card);
+  font-weight: 700;
+  white-space: nowrap;
 }
 
 .began-earlier { border-left: 0; border-top-left-radius: 0; border-bottom-left-radius: 0 }

@@ -8,6 +8,7 @@ import ../screen
 
 pub view TrackRow(start: Size, length: RowLength) {
   live end = min(start + length, desk.survey.ties.size)
+  live findings = if screen.shows_after { desk.report.unmet } else { desk.report.findings }
 
   <div class="track-row">
     <div class="ballast" style.--from="0" style.--to={@end - start}></div>
@@ -24,9 +25,13 @@ pub view TrackRow(start: Size, length: RowLength) {
     for at in start..@end by 10 {
       <span class="tie-number" style.--from={at - start}>"{at + 1}"</span>
     }
-    for index, finding in desk.report.findings key index {
+    for index, finding in @findings key index {
       piece = piece_of(finding.from, finding.to, start, length) else continue
       <Highlight finding={finding} piece={piece}/>
+    }
+    for index, finding in desk.report.unmet key index {
+      piece = piece_of(finding.from, finding.to, start, length) else continue
+      <Band piece={piece} class="stuck"><span>"Can't be met"</span></Band>
     }
     if start <= screen.cursor < @end {
       <div
@@ -45,11 +50,13 @@ pub view TrackRow(start: Size, length: RowLength) {
 }
 
 view Crosstie(number: Int, tie: Tie, is_picked: Bool) {
+  live is_new = is_picked and screen.shows_after
+
   <div
-    class="tie {tie.condition.name}"
+    class="tie {if @is_new { "new" } else { tie.condition.name }}"
     class.joint={tie.has_joint}
     class.locked={tie.is_locked}
-    class.picked={is_picked}
+    class.picked={is_picked and not @is_new}
     data-tie={number}
   ></div>
 }

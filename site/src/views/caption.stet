@@ -1,0 +1,24 @@
+// The words that explain the picture of the track.
+import icons { Icon }
+import ../desk
+import ../rules/checks { Rule }
+import ../rules/lists { breach_name, describe_tie }
+import ../screen
+
+pub view Caption() {
+  <div class="caption">
+    <p role="status">{describe_tie(desk.survey, desk.report, screen.cursor)}</p>
+    <p class="muted">"Click or drag to paint."</p>
+  </div>
+}
+
+pub view Key() {
+  <ul>
+    <li><span class="sign for-pick"></span>"Tie to replace"</li>
+    <li><span class="sign for-drop"><Icon name={icons.layers}/></span>"Bundle drop"</li>
+    <li><span class="sign for-bend"></span>"Curved track"</li>
+    for rule in Rule.all {
+      <li><span class="sign for-{rule.name}-breach"></span>{breach_name(rule)}</li>
+    }
+  </ul>
+}
