@@ -1,5 +1,6 @@
 import widgets/tabs
 import widgets/tooltips
+import ./keys
 import ./screen { Tab }
 import ./views/breach_list { BreachList }
 import ./views/caption { Caption }
@@ -11,13 +12,14 @@ import ./views/tables { DropList, MarkingList }
 import ./views/toolbar { Toolbar }
 
 view Page() {
-  <div class="app">
+  <div class="app" on.keydown={keys.press(event)}>
     <Masthead/>
     <main>
       <Summary/>
       <Workspace/>
     </main>
     <Settings/>
+    <keys.Help/>
     <tooltips.Tooltips/>
   </div>
 }
@@ -29,6 +31,7 @@ view Workspace() {
     items={Tab.all}
     selected={screen.tab}
     on.select={screen.choose_tab(value)}
+    on.keydown={keys.keep_arrows(event)}
   >
     view label(tab) { {tab.label} }
   </tabs.Tabs>

@@ -1,6 +1,7 @@
 // What the inspector is looking at and holding. None of this is saved.
 import ./desk
 import ./rules/brushes { Brush }
+import ./rules/rows { RowLength }
 
 pub table Tab | label: Str {
   track       | "Track"
@@ -9,9 +10,19 @@ pub table Tab | label: Str {
   drops       | "Bundles"
 }
 
+table row_length_for(window_width: Int) -> RowLength {
+  0..=559     => 20
+  560..=1199  => 40
+  1200..=1699 => 50
+  else        => 80
+}
+
 pub var tab = Tab.track
-pub var brush = Brush.failed
 pub var shows_after = false
+pub var row_length = row_length_for(Window.size().0)
+
+// With no brush, a click only moves the cursor.
+pub var brush: Brush? = :failed
 
 // The strip keeps this up to date as it scrolls, and scrolls to it when it appears or at a jump.
 pub var first_in_view: Size = 0
@@ -22,11 +33,25 @@ var wanted_cursor: Size = 0
 // The tie that the keys act on. It stays on the track even if that gets shorter.
 pub live cursor: Size = min(@wanted_cursor, desk.survey.ties.size - 1)
 
-pub fn choose_brush(chosen: Brush) { @brush = chosen }
+pub live highlights = if @shows_after { desk.report.unmet } else { desk.report.findings }
+
+task follow_window {
+  loop {
+    await Window.wait_for(["resize"])
+    @row_length = row_length_for(Window.size().0)
+  }
+}
+
+pub fn choose_brush(chosen: Brush?) { @brush = chosen }
 
 pub fn show_after(is_after: Bool) { @shows_after = is_after }
 
 pub fn put_cursor(at: Int) { @wanted_cursor = at.clamp(0, desk.survey.ties.size - 1) }
+
+pub fn move_cursor(ties: Int) {
+  put_cursor(@cursor + ties)
+  Window.reveal_row("strip", "{@cursor / @row_length}")
+}
 
 pub fn choose_tab(chosen: Tab) {
   desk.cancel_stroke()
@@ -40,4 +65,5 @@ pub fn show_tie(at: Int) {
   put_cursor(at)
   @first_in_view = @cursor
   @jumps += 1
+  Window.focus("strip")
 }

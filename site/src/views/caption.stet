@@ -1,6 +1,7 @@
 // The words that explain the picture of the track.
 import icons { Icon }
 import ../desk
+import ../keys
 import ../rules/checks { Rule }
 import ../rules/lists { breach_name, describe_tie }
 import ../screen
@@ -8,7 +9,10 @@ import ../screen
 pub view Caption() {
   <div class="caption">
     <p role="status">{describe_tie(desk.survey, desk.report, screen.cursor)}</p>
-    <p class="muted">"Click or drag to paint."</p>
+    <p class="muted">
+      "Click or drag to paint, or type " <kbd>"S"</kbd> " " <kbd>"W"</kbd> " " <kbd>"F"</kbd> ". "
+      <button class="link" on.click={keys.run(:help)}>"All keys"</button>
+    </p>
   </div>
 }
 

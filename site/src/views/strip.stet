@@ -8,35 +8,27 @@ import ./track_row { TrackRow }
 // This is in pixels, and matches track_row.css.
 const row_pitch = 108
 
-table row_length_for(window_width: Int) -> RowLength {
-  0..=559     => 20
-  560..=1199  => 40
-  1200..=1699 => 50
-  else        => 80
-}
-
 pub view Strip() {
-  var row_length = row_length_for(Window.size().0)
-
-  task follow_window {
-    loop {
-      await Window.wait_for(["resize"])
-      @row_length = row_length_for(Window.size().0)
-    }
-  }
-
   task keep_place {
-    restart on screen.jumps, @row_length
+    restart on screen.jumps, screen.row_length
 
-    Window.scroll_to_row("strip", "{screen.first_in_view / @row_length}", 0.0)
+    Window.scroll_to_row("strip", "{screen.first_in_view / screen.row_length}", 0.0)
   }
 
   fn note_scroll(top: F64) {
     row = (top.to_int_clamped(0, 1 << 30) + row_pitch / 2) / row_pitch
-    screen.note_scroll(row * @row_length)
+    screen.note_scroll(row * screen.row_length)
   }
 
-  <div id="strip" on.scroll={note_scroll(event.top)}><Rows row_length={@row_length}/></div>
+  <div
+    id="strip"
+    tabindex="0"
+    role="application"
+    aria-label="The track. Press ? for its keys."
+    on.scroll={note_scroll(event.top)}
+  >
+    <Rows row_length={screen.row_length}/>
+  </div>
 }
 
 // The pointer is heard here and not on the ties, which come and go as the strip scrolls.
@@ -47,12 +39,13 @@ view Rows(row_length: RowLength) {
   fn press(event: PointerEvent) {
     at = tie_under(event, row_length)
     if event.button != 0 or desk.stroke is not none or at >= desk.survey.ties.size { return }
+    screen.put_cursor(at)
+    brush = screen.brush else return
     @painter = event.id
 
     // Paint records what was found, and wouldn't show on a tie that's drawn as new.
     screen.show_after(false)
-    screen.put_cursor(at)
-    desk.begin_stroke(Stroke { brush: screen.brush, began: screen.cursor, ended: screen.cursor })
+    desk.begin_stroke(Stroke { brush, began: screen.cursor, ended: screen.cursor })
   }
 
   fn drag(event: PointerEvent) {

@@ -5,7 +5,7 @@
 .brushes { display: flex; gap: 0.25rem }
 .brushes button { padding-inline: 0.6rem }
 
-.brushes [aria-pressed="true"] {
+.brushes [aria-pressed="true"], .look[aria-pressed="true"] {
   border-color: var(--primary);
   background: color-mix(in srgb, var(--primary) 12%, var(--card));
   box-shadow: 0 0 0 1px var(--primary);

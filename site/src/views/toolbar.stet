@@ -27,6 +27,15 @@ pub view Toolbar() {
       }
     </div>
     <button
+      class="icon look"
+      aria-label="Inspect"
+      aria-pressed={screen.brush is none}
+      data-tip="Pick a tie without painting it"
+      on.click={screen.choose_brush(none)}
+    >
+      <Icon name={icons.mouse_pointer_2}/>
+    </button>
+    <button
       class="ghost icon"
       aria-label="Undo"
       data-tip="Undo"

@@ -8,7 +8,6 @@ import ../screen
 
 pub view TrackRow(start: Size, length: RowLength) {
   live end = min(start + length, desk.survey.ties.size)
-  live findings = if screen.shows_after { desk.report.unmet } else { desk.report.findings }
 
   <div class="track-row">
     <div class="ballast" style.--from="0" style.--to={@end - start}></div>
@@ -25,7 +24,7 @@ pub view TrackRow(start: Size, length: RowLength) {
     for at in start..@end by 10 {
       <span class="tie-number" style.--from={at - start}>"{at + 1}"</span>
     }
-    for index, finding in @findings key index {
+    for index, finding in screen.highlights key index {
       piece = piece_of(finding.from, finding.to, start, length) else continue
       <Highlight finding={finding} piece={piece}/>
     }

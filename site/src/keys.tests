@@ -1,0 +1,78 @@
+import test_tabs { css }
+import ./pages { drawn, open_track, point_at_tie, ties_under }
+import ./rules/sketch { sketch }
+
+with test_tabs
+
+const sound_track = sketch(".".repeat(60))
+
+test "a notebook is typed in, tie after tie" {
+  tab = open_track(sound_track)
+  for key in ["w", "j", "f", "f", "left", "s", "right", "l", "c", "c", "down", "f", "up", "w"] {
+    tab.press(key)
+  }
+
+  expect drawn(tab, "worn") == [1, 9] and drawn(tab, "failed") == [2, 58]
+  expect drawn(tab, "joint") == [2] and drawn(tab, "locked") == [5]
+  expect ties_under(tab, ".band.curve") == (6, 7)
+  tab.press("ctrl+z")
+  expect drawn(tab, "worn") == [1]
+  tab.press("ctrl+shift+z")
+  expect drawn(tab, "worn") == [1, 9]
+}
+
+test "the cursor stops at both ends" {
+  tab = open_track(sketch("..."))
+  for key in ["left", "up", "f", "down", "right", "w"] { tab.press(key) }
+  expect drawn(tab, "failed") == [1] and drawn(tab, "worn") == [3]
+}
+
+test "Inspect moves the cursor and paints nothing" {
+  tab = open_track(sound_track)
+  tab.click("Inspect")
+  point_at_tie(tab, 30)
+  tab.pointer_down()
+  tab.pointer_up()
+  expect ties_under(tab, ".cursor") == (30, 30) and tab.is_disabled("Undo")
+}
+
+test "Escape or Undo in the middle of a stroke takes back just that stroke" {
+  tab = open_track(sound_track)
+  tab.press("f")
+  for key in ["escape", "ctrl+z"] {
+    point_at_tie(tab, 11)
+    tab.pointer_down()
+    point_at_tie(tab, 15)
+    tab.press(key)
+    point_at_tie(tab, 18)
+    tab.pointer_up()
+    expect drawn(tab, "failed") == [1]
+  }
+}
+
+test "keys don't paint from a field, or while the track is out of sight" {
+  tab = open_track(sound_track)
+  tab.press_in("Survey name", "f")
+  tab.click("Breaches")
+  tab.press("f")
+  tab.press("right")
+  tab.press("right")
+  tab.press("right")
+  expect drawn(tab, "failed") == [] and ties_under(tab, ".cursor") == (1, 1)
+}
+
+test "N goes round the breaches" {
+  tab = open_track(sketch("...FFF" + ".".repeat(2000) + "FFF..."))
+  for expected in [4, 2007, 4] {
+    tab.press("n")
+    expect ties_under(tab, ".cursor") == (expected, expected)
+  }
+}
+
+test "the help lists the keys" {
+  tab = open_track(sound_track)
+  tab.click("All keys")
+  expect tab.is_visible("Next breach")
+  tab.click("Close")
+  expect not tab.is_visible("Next breach")
+}
