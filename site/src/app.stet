@@ -5,17 +5,23 @@ import ./screen { Tab }
 import ./views/breach_list { BreachList }
 import ./views/caption { Caption }
 import ./views/masthead { Masthead }
+import ./views/overview { Overview }
 import ./views/settings { Settings }
 import ./views/strip { Strip }
 import ./views/summary { Summary }
 import ./views/tables { DropList, MarkingList }
 import ./views/toolbar { Toolbar }
+import ./desk
 
 view Page() {
   <div class="app" on.keydown={keys.press(event)}>
     <Masthead/>
     <main>
       <Summary/>
+      <Overview
+        ties={if screen.shows_after { desk.report.after } else { desk.survey.ties }}
+        findings={screen.highlights}
+      />
       <Workspace/>
     </main>
     <Settings/>

@@ -36,6 +36,7 @@ const track_commands: List<Command<Action>> = [
 ]
 
 const cancel_command = Command<Action> { id: :cancel, label: "Cancel a drag", keys: "escape" }
+const all_commands = track_commands + [cancel_command] + page_commands
 
 var listener = shortcuts.Listener()
 var shows_help = false
@@ -83,7 +84,7 @@ pub view Help() {
   if @shows_help {
     <dialog.Dialog aria-label="Keys" on.close={@shows_help = false}>
       <h2>"Keys"</h2>
-      <shortcuts.Sheet commands={track_commands + [cancel_command] + page_commands}/>
+      <shortcuts.Sheet commands={all_commands}/>
       <footer><button on.click={@shows_help = false}>"Close"</button></footer>
     </dialog.Dialog>
   }

@@ -1,0 +1,38 @@
+import test_tabs { BrowserTab, css }
+import ../pages { open_track, ties_under }
+import ../rules/sketch { sketch }
+
+with test_tabs
+
+// There are 1,300 ties, which is ten to a bar.
+const long_track = sketch(".".repeat(650) + "FFF....w.w" + ".".repeat(640), curves: "  ccc")
+
+fn box_of(tab: BrowserTab, selector: Str) -> Text {
+  ["x", "y", "width", "height"]
+    .map(name => tab.attribute(css("main {selector}"), name) else "0")
+    .join(" ")
+}
+
+test "the overview shows the conditions, curves, breaches and bundles where they are" {
+  tab = open_track(long_track)
+  expect box_of(tab, ".failed-bar[x='650']") == "650 70 8 30"
+  expect box_of(tab, ".worn-bar[x='650']") == "650 50 8 20"
+  expect box_of(tab, ".bend") == "2 0 3 100"
+  expect box_of(tab, ".underline") == "650 114 3 10"
+  (map, pin) = (tab.bounding_box(css("main .map")), tab.bounding_box(css("main .pin")))
+  expect ((pin.x + pin.width / 2.0 - map.x) / map.width * 1300.0).floor() == 652.0
+
+  tab.click("After the work")
+  expect box_of(tab, ".failed-bar[x='650']") == "650 80 8 20"
+  expect tab.count(css("main .underline")) == 0
+}
+
+test "a press on the overview goes to that place, from any tab" {
+  tab = open_track(long_track)
+  tab.click("Bundles")
+  tab.point_at(css("main .map"), tab.bounding_box(css("main .map")).width * 999.5 / 1300.0, 30.0)
+  tab.pointer_down()
+  tab.pointer_up()
+  tab.point_at(css("main .map"), 5.0, 30.0)
+  expect ties_under(tab, ".cursor") == (1000, 1000)
+}
