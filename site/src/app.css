@@ -7,3 +7,7 @@ main { display: flex; flex-direction: column; gap: 0.5rem; min-width: 0; min-hei
 
 .panel { display: flex; flex: 1; flex-direction: column; gap: 0.5rem; min-height: 0; margin: 0; padding: 0 }
 .scroller { display: grid; grid-template-columns: minmax(0, 1fr); grid-auto-rows: max-content; gap: 0.6rem; max-height: var(--list-height); padding: 2px; overflow-y: auto }
+
+@media print {
+  .app { display: none }
+}

@@ -7,6 +7,7 @@ import ./views/caption { Caption }
 import ./views/masthead { Masthead }
 import ./views/overview { Overview }
 import ./views/settings { Settings }
+import ./views/sheet { Sheet }
 import ./views/strip { Strip }
 import ./views/summary { Summary }
 import ./views/tables { DropList, MarkingList }
@@ -14,19 +15,21 @@ import ./views/toolbar { Toolbar }
 import ./desk
 
 view Page() {
-  <div class="app" on.keydown={keys.press(event)}>
-    <Masthead/>
-    <main>
-      <Summary/>
-      <Overview
-        ties={if screen.shows_after { desk.report.after } else { desk.survey.ties }}
-        findings={screen.highlights}
-      />
-      <Workspace/>
-    </main>
-    <Settings/>
-    <keys.Help/>
-    <tooltips.Tooltips/>
+  live shown_ties = if screen.shows_after { desk.report.after } else { desk.survey.ties }
+
+  <div on.keydown={keys.press(event)}>
+    <div class="app">
+      <Masthead/>
+      <main>
+        <Summary/>
+        <Overview ties={@shown_ties} findings={screen.highlights}/>
+        <Workspace/>
+      </main>
+      <Settings/>
+      <keys.Help/>
+      <tooltips.Tooltips/>
+    </div>
+    <Sheet/>
   </div>
 }
 

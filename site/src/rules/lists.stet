@@ -12,20 +12,19 @@ pub Mark is Fields
 
 pub fn marks(survey: Survey, report: Report) -> List<Mark> {
   var lines = List<Mark>()
-  for index, drop in report.drops {
-    for at in drop.serves {
-      lines.push(Mark {
-        tie: at + 1,
-        feet: feet(at, survey.spacing),
-        condition: survey.ties[at].condition.label,
-        track: if survey.ties[at].is_curve { "Curve" } else { "Straight" },
-        reasons: breaches_at(report.findings, at),
-        bundle: index + 1,
-      })
-    }
-  }
-
+  for bundle in 1..=report.drops.size { lines.append(marks_for(bundle, survey, report)) }
   lines
+}
+
+pub fn marks_for(bundle: Int, survey: Survey, report: Report) -> List<Mark> {
+  report.drops[bundle - 1].serves.map(at => Mark {
+    tie: at + 1,
+    feet: feet(at, survey.spacing),
+    condition: survey.ties[at].condition.label,
+    track: if survey.ties[at].is_curve { "Curve" } else { "Straight" },
+    reasons: breaches_at(report.findings, at),
+    bundle,
+  })
 }
 
 pub table breach_name(rule: Rule) -> Str {

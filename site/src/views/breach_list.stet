@@ -3,7 +3,7 @@ import ../desk
 import ../rules/findings { Finding }
 import ../screen
 
-pub view BreachList() {
+pub view UnmetList() {
   if not desk.report.unmet.is_empty() {
     <section class="unmet-list">
       <h2>"Can't be met"</h2>
@@ -14,6 +14,10 @@ pub view BreachList() {
       </ul>
     </section>
   }
+}
+
+pub view BreachList() {
+  <UnmetList/>
   <section class="found-list">
     <h2>"As found"</h2>
     if desk.report.findings.is_empty() { <p>"The whole track is within your limits."</p> }

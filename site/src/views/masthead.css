@@ -15,6 +15,8 @@ h1 :global(svg) { color: var(--worn) }
 
 input { flex: 0 1 22rem; min-width: 0; margin-right: auto; border-color: #ffffff30; background: #ffffff10; color: inherit }
 
+.print { border-color: var(--worn); background: var(--worn); color: #2b211a; font-weight: 600 }
+
 @media (width < 760px) {
   h1 { margin-right: auto }
   input { order: 1; flex-basis: 100% }

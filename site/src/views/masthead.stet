@@ -10,5 +10,8 @@ pub view Masthead() {
       value={desk.survey.name}
       on.change={desk.change(it => it.name = value)}
     />
+    <button class="print" on.click={Window.print()}>
+      <Icon name={icons.printer}/>"Print list"
+    </button>
   </header>
 }

@@ -1,0 +1,51 @@
+// What's printed, in place of the page: the whole job, laid out for someone who's walking it.
+import ../desk
+import ../rules/limits { Limits }
+import ../rules/lists { Delivery, Mark }
+import ./breach_list { UnmetList }
+import ./overview { Overview }
+import ./summary { Summary }
+
+pub view Sheet() {
+  <article class="printout">
+    <header>
+      <h1>"Tie marking list"</h1>
+      <h2>{desk.survey.name}</h2>
+    </header>
+    <Summary/>
+    <Overview ties={desk.survey.ties} findings={desk.report.findings}/>
+    <div class="terms">
+      <p><b>"Straight: "</b>{in_words(desk.survey.limits, false)}</p>
+      <p><b>"Curves: "</b>{in_words(desk.survey.limits, true)}</p>
+      <p>"Feet are from tie 1, at {desk.survey.spacing} inches a tie."</p>
+    </div>
+    <UnmetList/>
+    if desk.report.list.is_empty() { <p>"Nothing is to be marked."</p> }
+    for line in lists.deliveries(desk.survey, desk.report) key line.bundle {
+      <Bundle delivery={line} marks={lists.marks_for(line.bundle, desk.survey, desk.report)}/>
+    }
+  </article>
+}
+
+view Bundle(delivery: Delivery, marks: [Mark]) {
+  <section class="bundle">
+    <h3>
+      <span>
+        "Bundle {delivery.bundle}: drop at tie {delivery.tie}, {delivery.feet.with_commas()} ft"
+      </span>
+      <span>"{delivery.used} to use, {delivery.spare} spare"</span>
+    </h3>
+    <ul>
+      for mark in marks key mark.tie {
+        <li><b>"{mark.tie}"</b>" {mark.condition.lower_ascii()}, {mark.feet.with_commas()} ft"</li>
+      }
+    </ul>
+  </section>
+}
+
+fn in_words(entered: Limits, is_curve: Bool) -> Text {
+  standard = entered.standard(is_curve)
+  "at most {standard.failed_in_row} failed in a row, "
+    + "at least {standard.sound_in_stretch} sound in any {entered.stretch}, "
+    + "and at least {standard.sound_at_joint} sound of the {entered.joint_ties()} at a joint."
+}

@@ -1,0 +1,33 @@
+import test_tabs { css }
+import ../pages { enter, open_track }
+import ../rules/sketch { sketch }
+
+with test_tabs
+
+test "the printout has the limits, each bundle with its marks, and what can't be met" {
+  tab = open_track(
+    sketch("...FFFFF...www...FFF...", joints: "            j", locks: "            LL   LLL")
+  )
+  enter(tab, "Longest carry, feet", "5")
+  expect not tab.is_visible("Tie marking list")
+  tab.set_printing(true)
+  expect tab.is_visible("Tie marking list") and not tab.is_visible(css(".app"))
+  expect tab.texts(css(".terms p")) == [
+    "Straight: at most 2 failed in a row, at least 2 sound in any 6, and at least 1 sound of the 3 at a joint.",
+    "Curves: at most 1 failed in a row, at least 3 sound in any 6, and at least 2 sound of the 3 at a joint.",
+    "Feet are from tie 1, at 24.00 inches a tie.",
+  ]
+  expect tab.texts(css(".bundle :is(span, li)")) == [
+    "Bundle 1: drop at tie 6, 10 ft", "1 to use, 15 spare", "6 failed, 10 ft",
+    "Bundle 2: drop at tie 12, 22 ft", "1 to use, 15 spare", "12 worn, 22 ft",
+  ]
+  expect tab.is_visible("Ties 18–20")
+}
+
+test "the printout has every mark, whatever the list on the screen is showing" {
+  tab = open_track(sketch("...FFF".repeat(40) + "..."))
+  tab.click("Marking list")
+  tab.type(css("input[type=search]"), "worn")
+  tab.set_printing(true)
+  expect tab.texts(css(".bundle li b")) == List.filled_by(40, index => "{6 * index + 6}")
+}
