@@ -1,4 +1,5 @@
 import widgets/tabs
+import widgets/toasts
 import widgets/tooltips
 import ./keys
 import ./screen { Tab }
@@ -27,6 +28,7 @@ view Page() {
       </main>
       <Settings/>
       <keys.Help/>
+      <toasts.ToastList/>
       <tooltips.Tooltips/>
     </div>
     <Sheet/>

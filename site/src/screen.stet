@@ -1,7 +1,9 @@
 // What the inspector is looking at and holding. None of this is saved.
+import widgets/toasts
 import ./desk
 import ./rules/brushes { Brush }
 import ./rules/rows { RowLength }
+import ./rules/survey { Survey }
 
 pub table Tab | label: Str {
   track       | "Track"
@@ -66,4 +68,11 @@ pub fn show_tie(at: Int) {
   @first_in_view = @cursor
   @jumps += 1
   Window.focus("strip")
+}
+
+pub fn start_on(survey: Survey) {
+  desk.change(it => it = survey)
+  @shows_after = false
+  show_tie(0)
+  toasts.show("The survey was replaced. You can undo that.")
 }

@@ -1,9 +1,8 @@
 // A made-up mile of branch line, so that the first screen has something to show.
 import random
-import ./survey { Survey }
+import ./survey { Survey, ties_in_mile }
 import ./track { Condition, Tie }
 
-const ties_in_mile = 3250
 const ties_per_rail = 24
 
 const curves = [(84, 176), (620, 810), (1490, 1640), (2380, 2660)]

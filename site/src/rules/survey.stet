@@ -7,6 +7,9 @@ import ./track { Tie }
 // That's about three miles, which the page can still replan at each stroke.
 const most_ties = 10_000
 
+// That's at the usual spacing.
+pub const ties_in_mile = 3250
+
 // A spacing counts in hundredths of an inch.
 const units_per_foot = 1200
 
@@ -29,8 +32,23 @@ pub data Survey {
 
 pub Survey is Json
 
-pub fn blank_survey(name: Str, length: TrackLength) -> Survey {
-  Survey { name, ties: List.filled(length, Tie {}) }
+// A track of sound ties. `first_joint` is a tie's number, and welded rail has no `rail_length`.
+pub fn blank_track(
+  length: TrackLength,
+  first_joint: TrackLength,
+  rail_length: TrackLength?,
+) -> Track {
+  var ties = List.filled(length, Tie {})
+  step = rail_length else return ties
+  for number in first_joint..=length by step { ties[number - 1].has_joint = true }
+  ties
+}
+
+pub fn Survey.length(self) -> TrackLength { @ties.size }
+
+// Ties are added or taken away at the far end.
+pub fn Survey.resize(edit self, length: TrackLength) {
+  @ties = List.filled_by(length, at => @ties.get(at) else Tie {})
 }
 
 // A distance in ties, to the nearest foot.
@@ -46,4 +64,4 @@ pub fn Survey.carry(self) -> Size {
 }
 
 expect feet(3250, 19.5) == 5281 and feet(1, 19.5) == 2
-expect blank_survey("", 1).carry() == 153
+expect Survey { name: "", ties: [Tie {}] }.carry() == 153

@@ -1,7 +1,10 @@
 import icons { Icon }
 import ../desk
+import ./new_survey { NewSurvey }
 
 pub view Masthead() {
+  var is_starting = false
+
   <header class="dark">
     <h1><Icon name={icons.train_track}/>"Tie Renewal"</h1>
     <input
@@ -10,8 +13,12 @@ pub view Masthead() {
       value={desk.survey.name}
       on.change={desk.change(it => it.name = value)}
     />
+    <button class="ghost" aria-label="New survey" on.click={@is_starting = true}>
+      <Icon name={icons.plus}/><span class="wide-only">"New survey"</span>
+    </button>
     <button class="print" on.click={Window.print()}>
       <Icon name={icons.printer}/>"Print list"
     </button>
   </header>
+  if @is_starting { <NewSurvey on.close={@is_starting = false}/> }
 }

@@ -1,6 +1,8 @@
 // The railroad's limits, and how new ties are delivered.
+import widgets/toasts
 import ../desk
 import ../rules/limits { Standard, TieCount }
+import ../rules/survey { TrackLength }
 import ./caption { Key }
 
 pub view Settings() {
@@ -54,6 +56,7 @@ pub view Settings() {
       </p>
     </section>
     <Delivery/>
+    <Measurements/>
     <section><h2>"Key"</h2><Key/></section>
   </aside>
 }
@@ -103,6 +106,24 @@ view Delivery() {
         value={desk.survey.longest_carry}
         on.change={desk.change(it => it.longest_carry = value)}
       />
+    </label>
+  </section>
+}
+
+view Measurements() {
+  fn resize(length: TrackLength) {
+    lost = desk.survey.ties.size - length
+    desk.change(it => it.resize(length))
+    if lost > 0 {
+      toasts.show("Took {lost.with_noun("tie", "ties")} off the end. You can undo that.")
+    }
+  }
+
+  <section>
+    <h2>"This track"</h2>
+    <label>
+      "Number of ties"
+      <input inputmode="numeric" value={desk.survey.length()} on.change={resize(value)}/>
     </label>
     <label>
       "Tie spacing, inches"

@@ -69,3 +69,13 @@ test "limits that look like slips are pointed out" {
   ]
   expect figures(tab) == "1 0 0 1"
 }
+
+test "the track grows and shrinks at its far end, and the cursor stays on it" {
+  tab = open_track(sketch(".F...F"))
+  enter(tab, "Number of ties", "9")
+  pages.paint(tab, "Failed", 9, 9)
+  expect drawn(tab, "failed") == [2, 6, 9]
+  enter(tab, "Number of ties", "4")
+  expect drawn(tab, "failed") == [2] and tab.is_visible("Tie 4 at 6 ft: sound.")
+  expect tab.is_visible("Took 5 ties off the end. You can undo that.")
+}
