@@ -22,6 +22,11 @@ view Page() {
     <div class="app">
       <Masthead/>
       <main>
+        if desk.is_unreadable {
+          <p class="alert warning" role="alert">
+            "The saved survey couldn't be read, so this is the sample."
+          </p>
+        }
         <Summary/>
         <Overview ties={@shown_ties} findings={screen.highlights}/>
         <Workspace/>

@@ -16,6 +16,7 @@ pub var stroke: Stroke? = none
 pub live survey = if @stroke is some(stroke) { painted(@saved.value, stroke) } else { @saved.value }
 pub live report = report_for(@survey)
 pub live curves = runs_of(@survey.ties, tie => tie.is_curve)
+pub live is_unreadable = @saved.is_unreadable
 pub live can_undo = @history.can_undo()
 pub live can_redo = @history.can_redo()
 

@@ -1,5 +1,6 @@
 import icons { Icon }
 import ../desk
+import ./file_buttons { FileButtons }
 import ./new_survey { NewSurvey }
 
 pub view Masthead() {
@@ -16,6 +17,7 @@ pub view Masthead() {
     <button class="ghost" aria-label="New survey" on.click={@is_starting = true}>
       <Icon name={icons.plus}/><span class="wide-only">"New survey"</span>
     </button>
+    <FileButtons/>
     <button class="print" on.click={Window.print()}>
       <Icon name={icons.printer}/>"Print list"
     </button>

@@ -1,0 +1,71 @@
+// Surveys as files, and the marking list as a spreadsheet.
+import browser
+import csv
+import icons { Icon }
+import json
+import uploads
+import widgets/menus
+import widgets/toasts
+import ../desk
+import ../rules/lists
+import ../rules/survey { Survey }
+import ../screen
+
+// The longest survey takes under a tenth of this.
+const most_bytes = 10_000_000
+
+action open_file(file: File) {
+  restart if running
+
+  text = if Files.size(file) <= most_bytes { await Files.read_text(file) } else { none }
+  if text is some(contents) and json.try_decode<Survey>(contents) is some(opened) {
+    screen.start_on(opened)
+  } else {
+    toasts.show("That file isn't a survey from this page. Nothing was changed.", kind: :error)
+  }
+}
+
+fn download(text: Str, extension: Str) {
+  name = if desk.survey.name.is_blank() { "Survey" } else { desk.survey.name.trim() }
+  Files.download(File([text], "{name}.{extension}"))
+}
+
+fn marks_as_csv() -> Text {
+  var writer = csv.Writer.for_people(',')
+  writer.write_row(["Tie", "Feet", "Condition", "Track", "Part of", "Bundle"])
+  for mark in lists.marks(desk.survey, desk.report) {
+    writer.write_row([
+      "{mark.tie}",
+      "{mark.feet}",
+      mark.condition,
+      mark.track,
+      mark.reasons,
+      "{mark.bundle}",
+    ])
+  }
+
+  writer.take_text()
+}
+
+pub view FileButtons() {
+  <uploads.FileButton
+    class="ghost"
+    aria-label="Open"
+    accept=".json"
+    multiple={false}
+    on.files={for file in value { open_file(file) }}
+  >
+    <Icon name={icons.folder_open}/><span class="wide-only">"Open"</span>
+  </uploads.FileButton>
+  <menus.Menu class="ghost" aria-label="Save">
+    view label() {
+      <Icon name={icons.download}/><span class="wide-only">"Save"</span>
+    }
+    <menus.MenuItem on.click={download(json.encode(desk.survey), "json")}>
+      "Survey, to open later"
+    </menus.MenuItem>
+    <menus.MenuItem on.click={download(marks_as_csv(), "csv")}>
+      "Marking list, for a spreadsheet"
+    </menus.MenuItem>
+  </menus.Menu>
+}

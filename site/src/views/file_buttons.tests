@@ -1,0 +1,40 @@
+import test_tabs { css }
+import ../pages { drawn, enter, open_track, paint }
+import ../rules/sketch { sketch }
+
+with test_tabs
+
+test "a saved file brings back the ties and the limits" {
+  tab = open_track(sketch("..F.w", joints: "j"))
+  tab.click("Save")
+  tab.click("Survey, to open later")
+  file = tab.downloads()[0]
+  expect file.name == "Test spur.json"
+
+  paint(tab, "Sound", 1, 5)
+  enter(tab, "Ties in a stretch", "9")
+  tab.add_file(file.name, "application/json", file.body)
+  tab.type(css("input[type=file]"), file.name)
+  expect test_tabs.becomes_true(5s, () => drawn(tab, "failed") == [3])
+  expect drawn(tab, "worn") == [5] and drawn(tab, "joint") == [1]
+  expect tab.value("Ties in a stretch") == "6"
+}
+
+test "a file that isn't a survey is refused" {
+  text = each("hello", "\{}", `{"name":"","ties":[]}`, `{"name":"","ties":[{}],"bundle_size":0}`)
+  tab = open_track(sketch("..F.."))
+  tab.add_file("other.json", "application/json", text.bytes)
+  tab.type(css("input[type=file]"), "other.json")
+  expect test_tabs.becomes_true(2s, () => tab.is_visible(css(".toast[data-kind=error]")))
+  expect drawn(tab, "failed") == [3] and tab.is_disabled("Undo")
+}
+
+test "the spreadsheet has the marking list, and typing in its menu paints nothing" {
+  tab = open_track(sketch("...FFF..."))
+  tab.click("Save")
+  tab.press("f")
+  tab.click("Marking list, for a spreadsheet")
+  expect tab.is_disabled("Undo")
+  expect tab.downloads()[0].text()
+    == "Tie,Feet,Condition,Track,Part of,Bundle\r\n6,10,Failed,Straight,Failed in a row,1\r\n"
+}
