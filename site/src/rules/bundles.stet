@@ -22,7 +22,8 @@ spec fn is_in_reach(drop: Drop, carry: Int) -> Bool {
   every tie in drop.serves { drop.at - carry <= tie <= drop.at + carry }
 }
 
-// Each bundle serves as many of the next ties as it can hold and reach.
+// Nothing is proved about `best_cuts`, so a bundle only follows it while it can hold and reach the
+// ties.
 pub fn place_drops(list: [Size], bundle_size: BundleSize, carry: Size) -> List<Drop> {
   proved require is_ascending(list)
   claim supplies(result, list, bundle_size, carry)
@@ -30,35 +31,70 @@ pub fn place_drops(list: [Size], bundle_size: BundleSize, carry: Size) -> List<D
   // The crew never runs out of ties.
   claim result.size * bundle_size >= list.size
 
+  cuts = best_cuts(list, bundle_size, carry)
   var drops = List<Drop>(), from: Size = 0
   while from < list.size {
     invariant from <= list.size and supplies(drops, list[..from], bundle_size, carry)
     invariant drops.size * bundle_size >= from
 
     var to = from + 1
-    while to < list.size and to - from < bundle_size and list[to] - list[from] <= 2 * carry {
-      invariant from < to <= list.size and to - from <= bundle_size
-      invariant list[to - 1] - list[from] <= 2 * carry
+    while to < min(cuts[from].to, list.size) and fits(list[from..to + 1], bundle_size, carry) {
+      invariant from < to <= list.size and fits(list[from..to], bundle_size, carry)
 
       to += 1
     }
 
-    drops.push(drop_for(list[from..to], carry))
+    drops.push(Drop { at: drop_point(list[from..to], carry), serves: list[from..to] })
     from = to
   }
 
   drops
 }
 
+fn fits(group: [Size], bundle_size: BundleSize, carry: Size) -> Bool {
+  1 <= group.size <= bundle_size and Int(group[group.size - 1]) - group[0] <= 2 * carry
+}
+
 // The middle tie makes for the least carrying in all, so the bundle goes as near to it as it can.
-fn drop_for(group: [Size], carry: Size) -> Drop {
-  proved require group.size > 0 and is_ascending(group)
-  proved require group[group.size - 1] - group[0] <= 2 * carry
-  claim result.serves == group and is_in_reach(result, carry)
-  claim group[0] <= result.at <= group[group.size - 1]
+fn drop_point(group: [Size], carry: Size) -> Size {
+  require group.size > 0
 
   middle = group[(group.size - 1) / 2]
-  Drop { at: min(max(middle, group[group.size - 1] - carry), group[0] + carry), serves: group }
+  min(max(middle, group[group.size - 1] - carry), group[0] + carry)
+}
+
+// The best way to serve the rest of a list: where its first bundle stops, and what it takes in all.
+data Cut { to: Size, bundles: Int, carrying: Int }
+
+// For each place in the list, finds the cut that takes the fewest bundles, and then the least
+// carrying. Just filling each bundle in turn would have the crew haul ties toward a fuller one.
+fn best_cuts(list: [Size], bundle_size: BundleSize, carry: Size) -> List<Cut> {
+  var totals: List<Int> = [0]
+  for index, at in list { totals.push(totals[index] + at) }
+
+  var cuts = List.filled(list.size + 1, Cut { to: list.size, bundles: 0, carrying: 0 })
+  for from in reverse 0..list.size {
+    for to in from + 1..=list.size {
+      group = list[from..to]
+      if not fits(group, bundle_size, carry) { break }
+      bundles = cuts[to].bundles + 1
+      carrying = cuts[to].carrying + total_carry(group, totals[from..to + 1], carry)
+      if to == from + 1 or (bundles, carrying) < (cuts[from].bundles, cuts[from].carrying) {
+        cuts[from] = Cut { to, bundles, carrying }
+      }
+    }
+  }
+
+  cuts
+}
+
+// `totals` has the running sum of the places before each tie of the group, and after its last.
+fn total_carry(group: [Size], totals: [Int], carry: Size) -> Int {
+  at = Int(drop_point(group, carry))
+  behind = group.partition_point(tie => tie < at)
+  backward = behind * at - (totals[behind] - totals[0])
+  forward = totals[group.size] - totals[behind] - (group.size - behind) * at
+  backward + forward
 }
 
 pub fn Drop.longest_carry(self) -> Int { @serves.map(tie => (Int(tie) - @at).abs()).max() else 0 }
