@@ -25,3 +25,23 @@ test "random use doesn't break the page" {
   set_time_limit(120s)
   open_track(sketch("...FFFFF...www...FFF...", locks: "    LLL")).run_random_steps(150)
 }
+
+test "painting on the sample mile changes its plan" {
+  tab = open_tab("/")
+  tab.resize(1280, 900)
+  expect pages.figures(tab) == "52 175 13 1"
+  pages.paint(tab, "Failed", 4, 7)
+  expect pages.figures(tab) == "53 176 13 1"
+  tab.press("s")
+  expect pages.figures(tab) == "52 175 13 1"
+}
+
+test "the longest track is planned, with not a sound tie on it" {
+  set_time_limit(120s)
+  tab = open_track(sketch("Fw".repeat(5000)))
+
+  // Each of 1,666 stretches of six needs two, and the last four ties can share theirs.
+  expect tab.texts(css("main .listed dd")) == ["3,332", "1,666 failed, 1,666 worn"]
+  tab.press("s")
+  expect tab.texts(css("main .listed .figure")) == ["3,332"]
+}

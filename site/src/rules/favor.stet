@@ -6,7 +6,12 @@
 // that ends a run of favored places gains a favored pick, and raising the one that starts a run
 // loses one. So each end is raised, with all that it drags along, until it would drag a start that
 // no other end has paid for. Once every end is paired with such a start, nothing is left to gain.
+import random
 import ./cover { Demand }
+
+// Miles of one repeating pattern would take seconds, so the work stops after this many gaps have
+// been searched. The picks are a cover of the same size wherever it stops.
+const most_steps = 1_000_000
 
 // The gap `to` has to stay at least `rise` above the gap that has this link.
 data Link { to: Size, rise: Int }
@@ -18,8 +23,14 @@ data Search { dragged_by: Map<Size, Size>, free_start: Size? }
 
 pub fn shift_picks(picks: [Bool], open: [Bool], favored: [Bool], demands: [Demand]) -> List<Bool> {
   var gaps = gaps_of(picks, open, favored, demands)
-  for at in 0..gaps.size {
-    if gaps[at].gain > 0 { raise_until_paired(edit gaps, at) }
+
+  // In a scattered order there's usually a free start nearby. In walking order, every search may
+  // have to go back over the whole track for one.
+  var order = List.filled_by(gaps.size, at => at), rng = random.new(1)
+  rng.shuffle(edit order)
+  var steps_left = most_steps
+  for at in order {
+    if gaps[at].gain > 0 { raise_until_paired(edit gaps, at, edit steps_left) }
   }
 
   List.filled_by(picks.size, at => gaps[at + 1].level > gaps[at].level)
@@ -47,9 +58,10 @@ fn gaps_of(picks: [Bool], open: [Bool], favored: [Bool], demands: [Demand]) -> L
   gaps
 }
 
-fn raise_until_paired(edit gaps: List<Gap>, end: Size) {
-  loop {
+fn raise_until_paired(edit gaps: List<Gap>, end: Size, edit steps_left: Int) {
+  while steps_left > 0 {
     search = search_from(gaps, end)
+    steps_left -= search.dragged_by.size
     if search.free_start is some(start) { return pair_up(edit gaps, search.dragged_by, start) }
     for at, _ in search.dragged_by { gaps[at].level += 1 }
   }

@@ -32,3 +32,21 @@ test "on a whole mile, no worn tie is listed where a failed one nearby would do"
     }
   }
 }
+
+test "repainting one tie of the sample leaves the picks on far stretches where they were" {
+  set_time_limit(120s)
+  survey = sample_survey()
+  before = report_for(survey).list
+  for at in 45..survey.ties.size by 100 {
+    var repainted = copy survey
+    repainted.ties[at].condition = if survey.ties[at].condition == :failed {
+      :worn
+    } else {
+      :failed
+    }
+
+    after = report_for(repainted).list
+    expect after.filter(tie => (Int(tie) - at).abs() > 150)
+      == before.filter(tie => (Int(tie) - at).abs() > 150)
+  }
+}
