@@ -22,6 +22,7 @@
   --sound-wood: linear-gradient(var(--sound), var(--sound));
   --worn-wood: linear-gradient(93deg, var(--worn) 43%, #8a5a10 47% 53%, var(--worn) 57%);
   --failed-wood: linear-gradient(155deg, var(--failed) 45%, transparent 46% 54%, var(--failed) 55%);
+  --new-wood: radial-gradient(circle, #fff 2.5px, var(--new) 3.5px);
   --planks: repeating-linear-gradient(light-dark(#39414bb0, #c5ccd4a0) 0 2px, transparent 2px 6.5px);
 
   /* On a small screen, this is the height of the track and of the lists. */

@@ -69,9 +69,10 @@ pub fn Finding.place(self) -> Text {
 pub fn Finding.problem(self) -> Text {
   length = @worst.to - @worst.from
   on_curve = if @worst.is_curve { " on a curve" } else { "" }
+  which = if @to - @from > length { "the worst" } else { "these" }
   match @rule {
     :row => "{@to - @from} failed in a row, limit {length - 1}{on_curve}"
-    :stretch => "{@good_ties} sound in a stretch of {length}, needs {@worst.needed}{on_curve}"
+    :stretch => "{@good_ties} sound in {which} {length}, needs {@worst.needed}{on_curve}"
     :joint => "{@good_ties} sound at a joint, needs {@worst.needed}{on_curve}"
   }
 }

@@ -27,7 +27,11 @@ test "a row that reaches a curve is reported whole, with the curve's limit" {
 }
 
 test "weak stretches that overlap are one finding, which gives the worst" {
-  expect described(sketch("...wwwwww...")) == ["Ties 3–10: 0 sound in a stretch of 6, needs 2"]
+  expect described(sketch("...wwwwww...")) == ["Ties 3–10: 0 sound in the worst 6, needs 2"]
+}
+
+test "a single weak stretch is named exactly" {
+  expect described(sketch("..www.ww..")) == ["Ties 3–8: 1 sound in these 6, needs 2"]
 }
 
 test "each joint is named, and findings come in walking order" {

@@ -45,7 +45,7 @@ pub spec fn is_exhausted(picks: [Bool], ties: [Tie], check: Check) -> Bool {
   }
 }
 
-// Of the smallest choices that do the job, gives one that takes out the most failed ties.
+// Of the smallest choices that do the job, looks for one that takes out the most failed ties.
 pub fn choose(ties: [Tie], checks: [Check]) -> List<Bool> {
   proved require fit(checks, ties)
   claim does_the_job(result, ties, checks)

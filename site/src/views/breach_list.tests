@@ -9,7 +9,7 @@ test "every breach is listed, and one that can't be met is named until it's unlo
   tab.click("Breaches")
   expect tab.texts(css(".found-list :is(button, p)")) == [
     "Ties 4–7", "4 failed in a row, limit 2",
-    "Ties 11–17", "1 sound in a stretch of 6, needs 2",
+    "Ties 11–17", "1 sound in the worst 6, needs 2",
   ]
   expect tab.texts(css(".unmet-list :is(button, p)"))
     == ["Ties 5–7", "3 failed in a row, limit 2. Only replacing locked ties would clear it."]

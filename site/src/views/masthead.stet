@@ -18,8 +18,8 @@ pub view Masthead() {
       <Icon name={icons.plus}/><span class="wide-only">"New survey"</span>
     </button>
     <FileButtons/>
-    <button class="print" on.click={Window.print()}>
-      <Icon name={icons.printer}/>"Print list"
+    <button class="print" aria-label="Print list" on.click={Window.print()}>
+      <Icon name={icons.printer}/><span class="wide-only">"Print list"</span>
     </button>
   </header>
   if @is_starting { <NewSurvey on.close={@is_starting = false}/> }

@@ -25,6 +25,9 @@ dd { margin: 0 }
 
 @media screen and (width < 760px) {
   .summary { grid-template-columns: 1fr 1fr }
+}
+
+@media print, (width < 1200px) {
   .summary > div { column-gap: 0.45rem; padding-inline: 0.5rem }
   .figure { font-size: 1.35rem }
   dt { font-size: 0.8rem }

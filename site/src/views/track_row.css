@@ -56,7 +56,7 @@
 .sound { --wood: var(--sound-wood) }
 .worn { --wood: var(--worn-wood) }
 .failed { --wood: var(--failed-wood) }
-.new { --wood: linear-gradient(var(--new), var(--new)) }
+.new { --wood: var(--new-wood) }
 .locked { --cover: var(--planks) }
 
 .picked::after {
