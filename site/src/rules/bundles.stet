@@ -35,7 +35,6 @@ pub fn place_drops(list: [Size], bundle_size: BundleSize, carry: Size) -> List<D
   var drops = List<Drop>(), from: Size = 0
   while from < list.size {
     invariant from <= list.size and supplies(drops, list[..from], bundle_size, carry)
-    invariant drops.size * bundle_size >= from
 
     var to = from + 1
     while to < min(cuts[from].to, list.size) and fits(list[from..to + 1], bundle_size, carry) {

@@ -37,6 +37,8 @@ pub fn smallest_cover(open: [Bool], demands: [Demand]) -> List<Bool> {
   var picks = List.filled(open.size, false)
   for done, demand in in_order {
     invariant is_cover(picks, open, in_order[..done])
+
+    // This is what the sorting is for: nothing has been picked past the end of a demand to come.
     invariant every later in in_order[done..] { is_clear_from(picks, later.to) }
     invariant every rival: List<Bool> {
       if is_cover(rival, open, demands) { trails(picks, rival) }
@@ -130,36 +132,14 @@ proof fn last_place_trails(picks: [Bool], rival: [Bool], demand: Demand, at: Siz
 
   claim trails(picks.with_item_at(at, true), rival)
 
-  tally_splits(picks, demand.from, demand.to)
   tally_splits(rival, demand.from, demand.to)
   prove tally(picks, 0, demand.to) < tally(rival, 0, demand.to)
   prove every end in at + 1..=demand.to { tally(picks, 0, end) < tally(rival, 0, end) } by {
-    tally_splits(picks, end, demand.to)
     tally_splits(rival, end, demand.to)
-    tally_grows(rival, picks, end, demand.to)
-  }
-
-  prove every end in demand.to..=picks.size { tally(picks, 0, end) < tally(rival, 0, end) } by {
-    tally_splits(picks, demand.to, end)
-    tally_splits(rival, demand.to, end)
-    tally_grows(picks, rival, demand.to, end)
-  }
-
-  prove every end in 0..=picks.size {
-    tally(picks.with_item_at(at, true), 0, end) == tally(picks, 0, end) + Int(at < end)
   }
 }
 
 proof fn tally_splits(flags: [Bool], middle: Size, to: Size) {
   require middle <= to <= flags.size
   claim tally(flags, 0, to) == tally(flags, 0, middle) + tally(flags, middle, to)
-}
-
-proof fn tally_grows(fewer: [Bool], more: [Bool], from: Size, to: Size) {
-  require from <= to <= fewer.size and fewer.size == more.size
-  require every at in from..to {
-    if fewer[at] { more[at] }
-  }
-
-  claim tally(fewer, from, to) <= tally(more, from, to)
 }

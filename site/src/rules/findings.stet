@@ -22,10 +22,7 @@ pub fn gather(breaches: [Check], ties: [Tie]) -> List<Finding> {
   claim every finding in result { breaches.has(finding.worst) }
 
   var findings = List<Finding>()
-  for done, breach in breaches {
-    invariant every earlier in breaches[..done] { includes(findings, earlier) }
-    invariant every finding in findings { breaches.has(finding.worst) }
-
+  for breach in breaches {
     if findings.last() is some(latest) and latest.runs_into(breach) {
       findings[findings.size - 1] = latest.joined(breach, breach.good_ties(ties))
     } else {

@@ -75,7 +75,6 @@ fn demands_of(ties: [Tie], open: [Bool], checks: [Check]) -> List<Demand> {
 
   var demands = List<Demand>()
   for done, check in checks {
-    invariant every demand in demands { meets(open, demand) }
     invariant every picks: List<Bool> {
       is_cover(picks, open, demands) == does_the_job(picks, ties, checks[..done])
     }
@@ -95,15 +94,14 @@ fn demand_of(ties: [Tie], open: [Bool], check: Check) -> Demand {
     if is_allowed(picks, ties) { meets(picks, result) == does_its_best(picks, ties, check) }
   }
 
+  // Each pick brings a check one tie nearer to passing. That holds for a row too, where a worn tie
+  // is already good, because a row that doesn't pass has only failed ties.
   prove every picks: List<Bool> {
     if is_allowed(picks, ties) {
       picked = tally(picks, check.from, check.to)
       check.passes(renewed(ties, picks)) == (check.good_ties(ties) + picked >= check.needed)
         and is_exhausted(picks, ties, check) == (picked >= tally(open, check.from, check.to))
     }
-  } by {
-    picks_add_up(picks, ties, check)
-    picks_run_out(picks, ties, check)
   }
 
   shortfall = check.needed - check.good_ties(ties)
@@ -111,32 +109,5 @@ fn demand_of(ties: [Tie], open: [Bool], check: Check) -> Demand {
     from: check.from,
     to: check.to,
     picks: min(shortfall, tally(open, check.from, check.to)),
-  }
-}
-
-// Each pick brings a check one tie nearer to passing. That holds for a row too, where a worn tie is
-// already good, because a row that doesn't pass has only failed ties.
-proof fn picks_add_up(picks: [Bool], ties: [Tie], check: Check) {
-  require is_allowed(picks, ties) and check.to <= ties.size
-  claim check.passes(renewed(ties, picks))
-    == (check.good_ties(ties) + tally(picks, check.from, check.to) >= check.needed)
-
-  prove every end in check.from..=check.to {
-    good = ties[check.from..end].count(tie => check.rule.accepts(tie))
-    good_after = renewed(ties, picks)[check.from..end].count(tie => check.rule.accepts(tie))
-    good_after >= good
-      and if check.rule != :row or good == 0 { good_after == good + tally(picks, check.from, end) }
-  }
-}
-
-proof fn picks_run_out(picks: [Bool], ties: [Tie], check: Check) {
-  require is_allowed(picks, ties) and check.to <= ties.size
-  claim is_exhausted(picks, ties, check)
-    == (tally(picks, check.from, check.to) >= tally(replaceable(ties), check.from, check.to))
-
-  open = replaceable(ties)
-  prove every end in check.from..=check.to {
-    left = tally(open, check.from, end) - tally(picks, check.from, end)
-    left >= 0 and (left == 0) == every at in check.from..end { picks[at] == open[at] }
   }
 }

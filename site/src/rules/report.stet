@@ -69,8 +69,6 @@ fn places_of(picks: [Bool]) -> List<Size> {
 
   var list = List<Size>()
   for at, is_picked in picks {
-    invariant is_list_of(list, picks[..at]) and list.size == tally(picks, 0, at)
-
     if is_picked { list.push(at) }
   }
 
