@@ -76,3 +76,10 @@ test "the help lists the keys" {
   tab.click("Close")
   expect not tab.is_visible("Next breach")
 }
+
+test "the track scrolls to keep the cursor in sight" {
+  tab = open_track(sketch(".".repeat(1000)))
+  for _ in 0..9 { tab.press("down") }
+  (strip, cursor) = (tab.bounding_box(css("#strip")), tab.bounding_box(css(".cursor")))
+  expect strip.y < cursor.y and cursor.y + cursor.height < strip.y + strip.height
+}

@@ -54,3 +54,11 @@ test "the caption describes the tie that was last touched" {
   pages.paint(tab, "Locked", 15, 15)
   expect tab.is_visible("Tie 15 at 28 ft: sound, on a curve, at a joint, locked.")
 }
+
+test "ties and bundles are numbered from 1, as they are on the lists" {
+  tab = open_track(sketch("...FFF" + ".".repeat(50) + "FFF..."))
+  pages.enter(tab, "Ties in a bundle", "1")
+  expect tab.texts(css(".tie-number")) == ["1", "11", "21", "31", "41", "51", "61"]
+  expect tab.texts(css(".track-row .drop")) == ["1", "2"]
+  expect tab.texts(css("main .pin")) == ["1", "2"]
+}
