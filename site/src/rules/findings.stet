@@ -11,7 +11,7 @@ pub spec fn includes(findings: [Finding], breach: Check) -> Bool {
   any finding in findings { holds(finding, breach) }
 }
 
-spec fn holds(finding: Finding, breach: Check) -> Bool {
+pub spec fn holds(finding: Finding, breach: Check) -> Bool {
   finding.rule == breach.rule and finding.from <= breach.from and breach.to <= finding.to
 }
 
@@ -19,7 +19,9 @@ spec fn holds(finding: Finding, breach: Check) -> Bool {
 pub fn gather(breaches: [Check], ties: [Tie]) -> List<Finding> {
   proved require fit(breaches, ties)
   claim every breach in breaches { includes(result, breach) }
-  claim every finding in result { breaches.has(finding.worst) }
+  claim every finding in result {
+    breaches.has(finding.worst) and holds(finding, finding.worst)
+  }
 
   var findings = List<Finding>()
   for breach in breaches {

@@ -2,7 +2,7 @@
 import ./bundles { Drop, is_ascending, place_drops, supplies }
 import ./checks { all_checks, breaches }
 import ./cover { tally }
-import ./findings { Finding, gather, includes }
+import ./findings { Finding, gather, holds, includes }
 import ./plan { choose, does_the_job, is_exhausted, renewed }
 import ./survey { Survey }
 import ./track { Tie }
@@ -21,9 +21,15 @@ pub data Report {
 pub fn report_for(survey: Survey) -> Report {
   spec limits = all_checks(survey.ties, survey.limits)
 
-  // Every breach is shown.
+  // Every breach is in a finding, and every finding holds a real breach.
   claim every check in limits {
     check.passes(survey.ties) or includes(result.findings, check)
+  }
+
+  claim every finding in result.findings {
+    limits.has(finding.worst)
+      and not finding.worst.passes(survey.ties)
+      and holds(finding, finding.worst)
   }
 
   // The work clears each limit, or else it's named. None is named while more could be done for it.
@@ -32,6 +38,7 @@ pub fn report_for(survey: Survey) -> Report {
   claim every check in limits { check.passes(result.after) or includes(result.unmet, check) }
   claim every finding in result.unmet {
     limits.has(finding.worst)
+      and holds(finding, finding.worst)
       and not finding.worst.passes(result.after)
       and is_exhausted(result.picks, survey.ties, finding.worst)
   }
