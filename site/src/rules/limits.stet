@@ -26,6 +26,14 @@ pub fn Limits.standard(self, is_curve: Bool) -> Standard {
   claim if is_curve { is_as_strict(result, @curve) }
   claim if is_curve and is_as_strict(@curve, @straight) { result == @curve }
 
+  // No value is made up, so the track is never held to more than was entered.
+  claim result.failed_in_row == @straight.failed_in_row
+    or result.failed_in_row == @curve.failed_in_row
+  claim result.sound_in_stretch == @straight.sound_in_stretch
+    or result.sound_in_stretch == @curve.sound_in_stretch
+  claim result.sound_at_joint == @straight.sound_at_joint
+    or result.sound_at_joint == @curve.sound_at_joint
+
   if not is_curve { return @straight }
   Standard {
     failed_in_row: min(@curve.failed_in_row, @straight.failed_in_row),
