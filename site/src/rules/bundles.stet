@@ -14,8 +14,12 @@ pub spec fn is_ascending(list: [Size]) -> Bool {
 pub spec fn supplies(drops: [Drop], list: [Size], bundle_size: Int, carry: Int) -> Bool {
   // Each tie on the list comes from exactly one bundle.
   drops.flat_map(drop => drop.serves) == list and every drop in drops {
-    1 <= drop.serves.size <= bundle_size and is_in_reach(drop, carry)
+    1 <= drop.serves.size <= bundle_size and is_in_reach(drop, carry) and is_among_its_ties(drop)
   }
+}
+
+spec fn is_among_its_ties(drop: Drop) -> Bool {
+  drop.serves.size > 0 and drop.serves[0] <= drop.at <= drop.serves[drop.serves.size - 1]
 }
 
 spec fn is_in_reach(drop: Drop, carry: Int) -> Bool {

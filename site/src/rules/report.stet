@@ -53,6 +53,9 @@ pub fn report_for(survey: Survey) -> Report {
   claim supplies(result.drops, result.list, survey.bundle_size, survey.carry())
   claim result.drops.size * survey.bundle_size >= result.list.size
 
+  // None is dropped beyond the end of the track.
+  claim every drop in result.drops { drop.at < survey.ties.size }
+
   checks = all_checks(survey.ties, survey.limits)
   picks = choose(survey.ties, checks)
   list = places_of(picks)
