@@ -11,8 +11,12 @@ pub spec fn includes(findings: [Finding], breach: Check) -> Bool {
   any finding in findings { holds(finding, breach) }
 }
 
+// A joint's finding never stands in for a neighbor, even if it has all of that one's ties.
 pub spec fn holds(finding: Finding, breach: Check) -> Bool {
-  finding.rule == breach.rule and finding.from <= breach.from and breach.to <= finding.to
+  finding.rule == breach.rule
+    and finding.from <= breach.from
+    and breach.to <= finding.to
+    and (breach.rule != :joint or finding.worst == breach)
 }
 
 // The findings come in walking order.

@@ -42,6 +42,11 @@ test "each joint is named, and findings come in walking order" {
   ]
 }
 
+test "a joint at the end is named, though its neighbor has all of its ties" {
+  expect described(sketch("www......", joints: "jj"))
+    == ["Ties 1–2: 0 sound at a joint, needs 1", "Ties 1–3: 0 sound at a joint, needs 1"]
+}
+
 test "the obstacle is a limit that asks too much, or else locked ties" {
   limits = Limits { ..small_limits, stretch: 1 }
   expect findings_in(sketch("."), limits: limits).map(it => it.obstacle())

@@ -34,9 +34,13 @@ pub spec fn is_weak_stretch(
     and sound_ties(ties[from..to]) < standard_for(walked, limits, from, to).sound_in_stretch
 }
 
+// The range of ties that a joint rests on.
+spec fn under_joint(ties: [Tie], limits: Limits, at: Int) -> (Int, Int) {
+  (max(at - limits.joint_reach, 0), min(at + limits.joint_reach + 1, ties.size))
+}
+
 pub spec fn is_weak_joint(walked: [Tie], ties: [Tie], limits: Limits, at: Int) -> Bool {
-  from = max(at - limits.joint_reach, 0)
-  to = min(at + limits.joint_reach + 1, ties.size)
+  (from, to) = under_joint(ties, limits, at)
   0 <= at < ties.size
     and ties.size == walked.size
     and walked[at].has_joint
@@ -63,7 +67,7 @@ pub proof fn finds_every_weak_stretch(
 pub proof fn finds_every_weak_joint(walked: [Tie], ties: [Tie], limits: Limits, at: Int) {
   require is_weak_joint(walked, ties, limits, at)
   claim any found in breaches(all_checks(walked, limits), ties) {
-    found.rule == :joint and found.from <= at < found.to
+    found.rule == :joint and (found.from, found.to) == under_joint(ties, limits, at)
   }
 
   prove check_at(:joint, walked, limits, at) is some(check) and not check.passes(ties)
@@ -89,7 +93,10 @@ spec fn is_real(walked: [Tie], ties: [Tie], limits: Limits, found: Check) -> Boo
   match found.rule {
     :row => is_long_row(walked, ties, limits, found.from, found.to)
     :stretch => is_weak_stretch(walked, ties, limits, found.from, found.to)
-    :joint => any at in found.from..found.to { is_weak_joint(walked, ties, limits, at) }
+    :joint => any at in found.from..found.to {
+      is_weak_joint(walked, ties, limits, at)
+        and (found.from, found.to) == under_joint(ties, limits, at)
+    }
   }
 }
 
