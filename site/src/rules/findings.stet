@@ -61,7 +61,7 @@ fn Finding.runs_into(self, breach: Check) -> Bool {
 fn Finding.joined(self, breach: Check, good_ties: Int) -> Finding {
   to = max(@to, breach.to)
   is_worse =
-    (breach.needed - good_ties, breach.is_curve) > (@worst.needed - @good_ties, @worst.is_curve)
+    (breach.needed() - good_ties, breach.is_curve) > (@worst.needed() - @good_ties, @worst.is_curve)
   if is_worse { Finding { ..self, to, worst: breach, good_ties } } else { Finding { ..self, to } }
 }
 
@@ -74,17 +74,17 @@ pub fn Finding.problem(self) -> Text {
   on_curve = if @worst.is_curve { " on a curve" } else { "" }
   which = if @to - @from > length { "the worst" } else { "these" }
   match @rule {
-    :row => "{@to - @from} failed in a row, limit {length - 1}{on_curve}"
-    :stretch => "{@good_ties} sound in {which} {length}, needs {@worst.needed}{on_curve}"
-    :joint => "{@good_ties} sound at a joint, needs {@worst.needed}{on_curve}"
+    :row => "{@to - @from} failed in a row, limit {@worst.limit}{on_curve}"
+    :stretch => "{@good_ties} sound in {which} {length}, needs {@worst.limit}{on_curve}"
+    :joint => "{@good_ties} sound at a joint, needs {@worst.limit}{on_curve}"
   }
 }
 
 // Why a finding is still there after the work.
 pub fn Finding.obstacle(self) -> Text {
   length = @worst.to - @worst.from
-  if @worst.needed > length {
-    "The limit asks for {@worst.needed} sound ties out of {length}."
+  if @worst.needed() > length {
+    "The limit asks for {@worst.limit} sound ties out of {length}."
   } else {
     "Only replacing locked ties would clear it."
   }

@@ -99,12 +99,12 @@ fn demand_of(ties: [Tie], open: [Bool], check: Check) -> Demand {
   prove every picks: List<Bool> {
     if is_allowed(picks, ties) {
       picked = tally(picks, check.from, check.to)
-      check.passes(renewed(ties, picks)) == (check.good_ties(ties) + picked >= check.needed)
+      check.passes(renewed(ties, picks)) == (check.good_ties(ties) + picked >= check.needed())
         and is_exhausted(picks, ties, check) == (picked >= tally(open, check.from, check.to))
     }
   }
 
-  shortfall = check.needed - check.good_ties(ties)
+  shortfall = check.needed() - check.good_ties(ties)
   Demand {
     from: check.from,
     to: check.to,

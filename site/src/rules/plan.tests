@@ -25,7 +25,7 @@ test "a limit that can't be met gets all that can be done for it" {
   checks = all_checks(ties, small_limits)
   expect chosen(ties) == "...x...x..."
   left = breaches(checks, renewed(ties, choose(ties, checks)))
-  expect left == [Check { rule: :row, from: 4, to: 7, needed: 1, is_curve: false }]
+  expect left == [Check { rule: :row, from: 4, to: 7, limit: 2, is_curve: false }]
 }
 
 test "a failed tie is replaced before a worn one, where either would do" {
@@ -56,7 +56,7 @@ fn random_tie(edit rng: random.Rng) -> Tie {
 // Lower is better: first how far the checks fall short, then the ties used, then failed ones left.
 fn cost(picks: [Bool], ties: [Tie], checks: [Check]) -> (Int, Int, Int) {
   after = renewed(ties, picks)
-  shortfall = checks.sum(check => max(check.needed - check.good_ties(after), 0))
+  shortfall = checks.sum(check => max(check.needed() - check.good_ties(after), 0))
   (shortfall, picks.count(it => it), after.count(tie => tie.condition == :failed))
 }
 

@@ -1,3 +1,4 @@
+import ./limits { Limits, Standard }
 import ./sample { sample_survey }
 import ./sketch { sketch, small_limits }
 
@@ -13,6 +14,25 @@ test "a report has the list, its bundles and what's left in breach" {
   // The two are 32 feet apart, so one bundle does for both only with a carry of 16.
   expect report.drops.map(drop => drop.at) == [5, 21]
   expect report_for(Survey { ..survey, longest_carry: 16 }).drops.map(drop => drop.at) == [13]
+}
+
+test "a locked row at either end of a curve is cut as short as it can be" {
+  straight = Standard { ..small_limits.straight, failed_in_row: 3 }
+  limits = Limits { ..small_limits, straight }
+  leaving = report_for(Survey {
+    name: "",
+    ties: sketch("....FFF....", curves: "ccccc", locks: "    LL"),
+    limits,
+  })
+
+  expect leaving.list == [6] and leaving.unmet.map(it => it.place()) == ["Ties 5–6"]
+  entering = report_for(Survey {
+    name: "",
+    ties: sketch("....FFF....", curves: "      ccccc", locks: "     LL"),
+    limits,
+  })
+
+  expect entering.list == [4] and entering.unmet.map(it => it.place()) == ["Ties 6–7"]
 }
 
 test "on a whole mile, no worn tie is listed where a failed one nearby would do" {

@@ -3,7 +3,7 @@
 //
 // Curves and joints are read from `walked`, and conditions from `ties`. So each proof covers both
 // the track as it was found and the same track after any work on it.
-import ./checks { Check, all_checks, breaches, check_at }
+import ./checks { Check, all_checks, breaches, check_at, row_off_curve }
 import ./limits { Limits, Standard }
 import ./track { Tie }
 
@@ -73,19 +73,35 @@ pub proof fn finds_every_weak_joint(walked: [Tie], ties: [Tie], limits: Limits, 
   prove check_at(:joint, walked, limits, at) is some(check) and not check.passes(ties)
 }
 
-pub proof fn finds_every_long_row(walked: [Tie], ties: [Tie], limits: Limits, from: Int, to: Int) {
-  require is_long_row(walked, ties, limits, from, to)
+// Each tie of a long row is in a breach, so the plan overlooks none of them.
+pub proof fn finds_every_long_row(
+  walked: [Tie],
+  ties: [Tie],
+  limits: Limits,
+  from: Int,
+  to: Int,
+  at: Int,
+) {
+  require is_long_row(walked, ties, limits, from, to) and from <= at < to
   claim any found in breaches(all_checks(walked, limits), ties) {
-    found.rule == :row and from <= found.from and found.to <= to
+    found.rule == :row and from <= found.from <= at < found.to <= to
   }
 
   decreases to - from
 
-  // If the check at the first tie runs past the row, then the row meets a curve further on.
-  if check_at(:row, walked, limits, from) is some(check) and check.to <= to {
+  // The row is trimmed toward the tie for as long as it's too long, and what's left is a check.
+  if from < at and is_long_row(walked, ties, limits, from + 1, to) {
+    finds_every_long_row(walked, ties, limits, from + 1, to, at)
+  } else if at < to - 1 and is_long_row(walked, ties, limits, from, to - 1) {
+    finds_every_long_row(walked, ties, limits, from, to - 1, at)
+  } else if check_at(:row, walked, limits, from) is some(check) and check.to == to {
     prove not check.passes(ties)
   } else {
-    finds_every_long_row(walked, ties, limits, from + 1, to)
+    prove walked[from].is_curve and at == to - 1
+    prove every other in from + 1..to { not walked[other].is_curve }
+    prove row_off_curve(walked, limits, at) is some(check)
+      and check.from == from
+      and not check.passes(ties)
   }
 }
 
@@ -105,17 +121,23 @@ pub proof fn finds_nothing_else(walked: [Tie], ties: [Tie], limits: Limits, foun
   require breaches(all_checks(walked, limits), ties).has(found)
   claim is_real(walked, ties, limits, found)
 
-  prove any at in 0..ties.size { check_at(found.rule, walked, limits, at) == found }
+  prove any at in 0..ties.size { is_check_for(walked, limits, found, at) }
   prove every at in 0..ties.size {
-    if check_at(found.rule, walked, limits, at) == found { is_real(walked, ties, limits, found) }
+    if is_check_for(walked, limits, found, at) { is_real(walked, ties, limits, found) }
   } by {
     failed_check_is_real(walked, ties, limits, found, at)
   }
 }
 
+spec fn is_check_for(walked: [Tie], limits: Limits, found: Check, at: Int) -> Bool {
+  require 0 <= at < walked.size
+
+  check_at(found.rule, walked, limits, at) == found or row_off_curve(walked, limits, at) == found
+}
+
 proof fn failed_check_is_real(walked: [Tie], ties: [Tie], limits: Limits, found: Check, at: Int) {
   require 0 <= at < ties.size and ties.size == walked.size
-  require check_at(found.rule, walked, limits, at) == found and not found.passes(ties)
+  require is_check_for(walked, limits, found, at) and not found.passes(ties)
   claim is_real(walked, ties, limits, found)
 
   match found.rule {
