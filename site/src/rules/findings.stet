@@ -19,13 +19,49 @@ pub spec fn holds(finding: Finding, breach: Check) -> Bool {
     and (breach.rule != :joint or finding.worst == breach)
 }
 
-// The findings come in walking order.
+// Each tie of a finding is there because of a breach. A row is given whole, from end to end.
+pub spec fn is_tight(finding: Finding, breaches: [Check], ties: [Tie]) -> Bool {
+  finding.to <= ties.size and match finding.rule {
+    :row => is_whole_row(ties, finding.from, finding.to)
+    :stretch => every at in finding.from..finding.to {
+      any breach in breaches { holds(finding, breach) and breach.from <= at < breach.to }
+    }
+    :joint => finding.from == finding.worst.from and finding.to == finding.worst.to
+  }
+}
+
+pub spec fn is_whole_row(ties: [Tie], from: Int, to: Int) -> Bool {
+  0 <= from < to <= ties.size
+    and (every at in from..to { ties[at].condition == :failed })
+    and (from == 0 or ties[from - 1].condition != :failed)
+    and (to == ties.size or ties[to].condition != :failed)
+}
+
+// The findings give all of these breaches and nothing more, with true counts.
+pub spec fn sums_up(findings: [Finding], breaches: [Check], ties: [Tie]) -> Bool {
+  (every breach in breaches { includes(findings, breach) }) and every finding in findings {
+    breaches.has(finding.worst)
+      and holds(finding, finding.worst)
+      and is_tight(finding, breaches, ties)
+      and finding.good_ties == finding.worst.good_ties(ties)
+  }
+}
+
 pub fn gather(breaches: [Check], ties: [Tie]) -> List<Finding> {
   proved require fit(breaches, ties)
-  claim every breach in breaches { includes(result, breach) }
-  claim every finding in result {
-    breaches.has(finding.worst) and holds(finding, finding.worst)
+  proved require every breach in breaches { not breach.passes(ties) }
+  claim sums_up(result, breaches, ties)
+
+  // No breach is further from passing than its finding says.
+  claim every breach in breaches {
+    any finding in result {
+      holds(finding, breach)
+        and breach.needed() - breach.good_ties(ties) <= finding.worst.needed() - finding.good_ties
+    }
   }
+
+  // The findings come in walking order.
+  claim every index in 1..result.size { result[index - 1].from <= result[index].from }
 
   var findings = List<Finding>()
   for breach in breaches {
@@ -43,6 +79,11 @@ pub fn gather(breaches: [Check], ties: [Tie]) -> List<Finding> {
 fn finding_of(breach: Check, ties: [Tie]) -> Finding {
   require breach.to <= ties.size
   claim holds(result, breach) and result.worst == breach
+  claim result.good_ties == breach.good_ties(ties)
+  claim if breach.rule != :row { result.from == breach.from and result.to == breach.to }
+  claim if breach.rule == :row and not breach.passes(ties) {
+    is_whole_row(ties, result.from, result.to)
+  }
 
   var from = breach.from, to = breach.to
   if breach.rule == :row {

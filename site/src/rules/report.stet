@@ -2,7 +2,7 @@
 import ./bundles { Drop, is_ascending, place_drops, supplies }
 import ./checks { all_checks, breaches }
 import ./cover { tally }
-import ./findings { Finding, gather, holds, includes }
+import ./findings { Finding, gather, holds, includes, sums_up }
 import ./plan { choose, does_the_job, is_exhausted, renewed }
 import ./survey { Survey }
 import ./track { Tie }
@@ -42,6 +42,10 @@ pub fn report_for(survey: Survey) -> Report {
       and not finding.worst.passes(result.after)
       and is_exhausted(result.picks, survey.ties, finding.worst)
   }
+
+  // No finding is wider than its breaches, and each has the true count of its worst one.
+  claim sums_up(result.findings, breaches(limits, survey.ties), survey.ties)
+  claim sums_up(result.unmet, breaches(limits, result.after), result.after)
 
   // The list has just the picked ties, and no shorter one would do.
   claim is_list_of(result.list, result.picks)
