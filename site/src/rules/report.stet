@@ -50,7 +50,7 @@ pub fn report_for(survey: Survey) -> Report {
   // The list has just the picked ties, and no shorter one would do.
   claim is_list_of(result.list, result.picks)
   claim every rival: List<Bool> {
-    if does_the_job(rival, survey.ties, limits) { result.list.size <= tally(rival, 0, rival.size) }
+    if does_the_job(rival, survey.ties, limits) { result.list.size <= rival.count(it => it) }
   }
 
   // The bundles hold enough.

@@ -35,7 +35,7 @@ pub spec fn is_weak_stretch(
 }
 
 // The range of ties that a joint rests on.
-spec fn under_joint(ties: [Tie], limits: Limits, at: Int) -> (Int, Int) {
+pub spec fn under_joint(ties: [Tie], limits: Limits, at: Int) -> (Int, Int) {
   (max(at - limits.joint_reach, 0), min(at + limits.joint_reach + 1, ties.size))
 }
 
@@ -105,11 +105,16 @@ pub proof fn finds_every_long_row(
   }
 }
 
-spec fn is_real(walked: [Tie], ties: [Tie], limits: Limits, found: Check) -> Bool {
-  match found.rule {
-    :row => is_long_row(walked, ties, limits, found.from, found.to)
-    :stretch => is_weak_stretch(walked, ties, limits, found.from, found.to)
-    :joint => any at in found.from..found.to {
+// A breach is real if its ties break a limit, and it quotes the value that's in force for them.
+pub spec fn is_real(walked: [Tie], ties: [Tie], limits: Limits, found: Check) -> Bool {
+  if found.to > walked.size { return false }
+  standard = standard_for(walked, limits, found.from, found.to)
+  found.is_curve == (any at in found.from..found.to { walked[at].is_curve }) and match found.rule {
+    :row => found.limit == standard.failed_in_row
+      and is_long_row(walked, ties, limits, found.from, found.to)
+    :stretch => found.limit == standard.sound_in_stretch
+      and is_weak_stretch(walked, ties, limits, found.from, found.to)
+    :joint => found.limit == standard.sound_at_joint and any at in found.from..found.to {
       is_weak_joint(walked, ties, limits, at)
         and (found.from, found.to) == under_joint(ties, limits, at)
     }

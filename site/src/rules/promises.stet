@@ -1,0 +1,128 @@
+// What a report promises an inspector. These are about rows, stretches and joints as wording.stet
+// has them, so a tie that the checks overlook would break a proof here. None of this is built.
+import ./checks { Rule, all_checks, breaches }
+import ./findings { Finding, is_tight, sums_up }
+import ./limits { Limits }
+import ./plan { does_the_job, is_allowed, is_exhausted, renewed }
+import ./report { Report, report_for }
+import ./survey { Survey }
+import ./track { Tie }
+import ./wording { is_long_row, is_real, is_weak_joint, is_weak_stretch, under_joint }
+
+// Every breach is named, both as the track was found and after the work, and nothing else is.
+pub proof fn names_every_breach(survey: Survey, report: Report) {
+  require report_for(survey) returns _ and report_for(survey) == report
+  claim is_true_account(report.findings, survey.ties, survey.ties, survey.limits)
+  claim is_true_account(report.unmet, survey.ties, report.after, survey.limits)
+
+  gathers_a_true_account(report.findings, survey.ties, survey.ties, survey.limits)
+  gathers_a_true_account(report.unmet, survey.ties, report.after, survey.limits)
+}
+
+// No bad tie is left in the track under a "Can't be met", unless it's locked.
+pub proof fn gives_up_on_no_tie(survey: Survey, report: Report, finding: Finding, at: Size) {
+  require report_for(survey) returns _ and report_for(survey) == report
+  require report.unmet.has(finding) and finding.from <= at < finding.to
+  claim report.list.has(at) or survey.ties[at].condition == :sound or survey.ties[at].is_locked
+
+  // The tie is in a check that still fails, and the plan has done all that it can for that check.
+  left = breaches(all_checks(survey.ties, survey.limits), report.after)
+  prove left.has(finding.worst) and is_tight(finding, left, report.after)
+  prove any check in left { check.from <= at < check.to } by {
+    match finding.rule {
+      :row => {
+        wording.finds_nothing_else(survey.ties, report.after, survey.limits, finding.worst)
+        (from, to) = (finding.from, finding.to)
+        wording.finds_every_long_row(survey.ties, report.after, survey.limits, from, to, at)
+      }
+      :stretch | :joint => {}
+    }
+  }
+
+  prove every check in left { is_exhausted(report.picks, survey.ties, check) }
+}
+
+// If any choice of ties would bring the track within its limits, then the list is no longer.
+pub proof fn wastes_no_tie(survey: Survey, report: Report, rival: List<Bool>) {
+  require report_for(survey) returns _ and report_for(survey) == report
+  require is_allowed(rival, survey.ties)
+  require is_true_account([], survey.ties, renewed(survey.ties, rival), survey.limits)
+  claim report.list.size <= rival.count(it => it)
+
+  checks = all_checks(survey.ties, survey.limits)
+  after = renewed(survey.ties, rival)
+  prove every check in checks { check.passes(after) } by {
+    if not check.passes(after) {
+      wording.finds_nothing_else(survey.ties, after, survey.limits, check)
+    }
+  }
+
+  prove does_the_job(rival, survey.ties, checks)
+}
+
+spec fn is_true_account(findings: [Finding], walked: [Tie], ties: [Tie], limits: Limits) -> Bool {
+  has_ranges = every from in 0..ties.size {
+    every to in 0..=ties.size { names_range(findings, walked, ties, limits, from, to) }
+  }
+
+  has_joints = every at in 0..ties.size { names_joint(findings, walked, ties, limits, at) }
+  has_ranges
+    and has_joints
+    and every found in findings { is_real(walked, ties, limits, found.worst) }
+}
+
+spec fn names_range(
+  findings: [Finding],
+  walked: [Tie],
+  ties: [Tie],
+  limits: Limits,
+  from: Int,
+  to: Int,
+) -> Bool {
+  (not is_long_row(walked, ties, limits, from, to) or span(findings, :row, from, to))
+    and (not is_weak_stretch(walked, ties, limits, from, to) or span(findings, :stretch, from, to))
+}
+
+spec fn span(findings: [Finding], rule: Rule, from: Int, to: Int) -> Bool {
+  any found in findings { found.rule == rule and found.from <= from and to <= found.to }
+}
+
+spec fn names_joint(
+  findings: [Finding],
+  walked: [Tie],
+  ties: [Tie],
+  limits: Limits,
+  at: Int,
+) -> Bool {
+  not is_weak_joint(walked, ties, limits, at) or any found in findings {
+    found.rule == :joint and (found.from, found.to) == under_joint(ties, limits, at)
+  }
+}
+
+proof fn gathers_a_true_account(findings: [Finding], walked: [Tie], ties: [Tie], limits: Limits) {
+  require ties.size == walked.size
+  require sums_up(findings, breaches(all_checks(walked, limits), ties), ties)
+  claim is_true_account(findings, walked, ties, limits)
+
+  prove every from in 0..ties.size {
+    every to in 0..=ties.size { names_range(findings, walked, ties, limits, from, to) }
+  } by {
+    if is_long_row(walked, ties, limits, from, to) {
+      wording.finds_every_long_row(walked, ties, limits, from, to, from)
+    }
+
+    if is_weak_stretch(walked, ties, limits, from, to) {
+      wording.finds_every_weak_stretch(walked, ties, limits, from, to)
+    }
+  }
+
+  prove every at in 0..ties.size { names_joint(findings, walked, ties, limits, at) } by {
+    if is_weak_joint(walked, ties, limits, at) {
+      wording.finds_every_weak_joint(walked, ties, limits, at)
+    }
+  }
+
+  prove every found in findings { is_real(walked, ties, limits, found.worst) } by {
+    wording.finds_nothing_else(walked, ties, limits, found.worst)
+  }
+}
