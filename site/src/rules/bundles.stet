@@ -100,4 +100,9 @@ fn total_carry(group: [Size], totals: [Int], carry: Size) -> Int {
   backward + forward
 }
 
-pub fn Drop.longest_carry(self) -> Int { @serves.map(tie => (Int(tie) - @at).abs()).max() else 0 }
+pub fn Drop.longest_carry(self) -> Int {
+  claim every tie in @serves { @at - result <= tie <= @at + result }
+  claim @serves.is_empty() or any tie in @serves { (tie - @at).abs() == result }
+
+  @serves.map(tie => (Int(tie) - @at).abs()).max() else 0
+}

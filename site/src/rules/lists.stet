@@ -1,5 +1,6 @@
 // The report as lists for people. Ties and bundles are numbered from 1, and feet are from tie 1.
 import fields { Fields }
+import ./bundles { Drop }
 import ./checks { Rule }
 import ./findings { Finding }
 import ./report { Report }
@@ -11,12 +12,30 @@ pub data Mark { tie: Int, feet: Int, condition: Text, track: Text, reasons: Text
 pub Mark is Fields
 
 pub fn marks(survey: Survey, report: Report) -> List<Mark> {
+  claim result.map(mark => mark.tie - 1) == report.drops.flat_map(drop => drop.serves)
+  claim every mark in result { is_true_mark(mark, survey, report) }
+  claim every index, drop in report.drops {
+    result.count(mark => mark.bundle == index + 1) == drop.serves.size
+  }
+
   var lines = List<Mark>()
-  for bundle in 1..=report.drops.size { lines.append(marks_for(bundle, survey, report)) }
+  for done in 0..report.drops.size {
+    invariant every mark in lines { mark.bundle <= done }
+    invariant every index in 0..done {
+      lines.count(mark => mark.bundle == index + 1) == report.drops[index].serves.size
+    }
+
+    lines.append(marks_for(done + 1, survey, report))
+  }
+
   lines
 }
 
 pub fn marks_for(bundle: Int, survey: Survey, report: Report) -> List<Mark> {
+  require 1 <= bundle <= report.drops.size
+  claim result.map(mark => mark.tie - 1) == report.drops[bundle - 1].serves
+  claim every mark in result { mark.bundle == bundle and is_true_mark(mark, survey, report) }
+
   report.drops[bundle - 1].serves.map(at => Mark {
     tie: at + 1,
     feet: feet(at, survey.spacing),
@@ -25,6 +44,17 @@ pub fn marks_for(bundle: Int, survey: Survey, report: Report) -> List<Mark> {
     reasons: breaches_at(report.findings, at),
     bundle,
   })
+}
+
+// A mark describes its own tie, and names the bundle that serves it.
+spec fn is_true_mark(mark: Mark, survey: Survey, report: Report) -> Bool {
+  at = mark.tie - 1
+  0 <= at < survey.ties.size
+    and mark.feet == feet(at, survey.spacing)
+    and mark.condition == survey.ties[at].condition.label
+    and (mark.track == "Curve") == survey.ties[at].is_curve
+    and 1 <= mark.bundle <= report.drops.size
+    and report.drops[mark.bundle - 1].serves.has(at)
 }
 
 pub table breach_name(rule: Rule) -> Str {
@@ -66,6 +96,11 @@ pub data Delivery {
 pub Delivery is Fields
 
 pub fn deliveries(survey: Survey, report: Report) -> List<Delivery> {
+  claim result.size == report.drops.size
+  claim every index, line in result {
+    line.bundle == index + 1 and is_true_delivery(line, report.drops[index], survey)
+  }
+
   var lines = List<Delivery>()
   for index, drop in report.drops {
     used = drop.serves.size
@@ -82,4 +117,12 @@ pub fn deliveries(survey: Survey, report: Report) -> List<Delivery> {
   }
 
   lines
+}
+
+spec fn is_true_delivery(line: Delivery, drop: Drop, survey: Survey) -> Bool {
+  line.tie == drop.at + 1
+    and line.feet == feet(drop.at, survey.spacing)
+    and line.used == drop.serves.size
+    and line.used + line.spare == survey.bundle_size
+    and line.carry == feet(drop.longest_carry(), survey.spacing)
 }

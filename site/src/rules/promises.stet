@@ -3,6 +3,7 @@
 import ./checks { Rule, all_checks, breaches }
 import ./findings { Finding, is_tight, sums_up }
 import ./limits { Limits }
+import ./lists { Delivery, Mark }
 import ./plan { does_the_job, is_allowed, is_exhausted, renewed }
 import ./report { Report, report_for }
 import ./survey { Survey }
@@ -58,6 +59,46 @@ pub proof fn wastes_no_tie(survey: Survey, report: Report, rival: List<Bool>) {
   }
 
   prove does_the_job(rival, survey.ties, checks)
+}
+
+// The marking list has each listed tie once, in walking order, and no other.
+pub proof fn marks_each_tie_once(survey: Survey, report: Report, marks: List<Mark>) {
+  require report_for(survey) returns _ and report_for(survey) == report
+  require lists.marks(survey, report) returns _ and lists.marks(survey, report) == marks
+  claim marks.map(mark => mark.tie - 1) == report.list
+  claim every later in 0..marks.size {
+    every earlier in 0..later { marks[earlier].tie < marks[later].tie }
+  }
+}
+
+// A crew that goes by the two lists finds a new tie for every mark, within the longest carry.
+pub proof fn leaves_no_crew_short(
+  survey: Survey,
+  report: Report,
+  marks: List<Mark>,
+  deliveries: List<Delivery>,
+) {
+  require report_for(survey) returns _ and report_for(survey) == report
+  require lists.marks(survey, report) returns _ and lists.marks(survey, report) == marks
+  require lists.deliveries(survey, report) returns _
+    and lists.deliveries(survey, report) == deliveries
+  claim every line in deliveries {
+    line.used == marks.count(mark => mark.bundle == line.bundle)
+      and line.used >= 1
+      and line.spare >= 0
+      and line.used + line.spare == survey.bundle_size
+  }
+
+  claim every line in deliveries {
+    1 <= line.tie <= survey.ties.size and line.carry <= survey.longest_carry
+  }
+
+  // Both sides are in hundredths of an inch.
+  claim every mark in marks {
+    1 <= mark.bundle <= deliveries.size
+      and (mark.tie - deliveries[mark.bundle - 1].tie).abs() * survey.spacing.units
+        <= survey.longest_carry * 12 * 100
+  }
 }
 
 spec fn is_true_account(findings: [Finding], walked: [Tie], ties: [Tie], limits: Limits) -> Bool {

@@ -53,6 +53,10 @@ pub fn Survey.resize(edit self, length: TrackLength) {
 
 // A distance in ties, to the nearest foot.
 pub fn feet(ties: Int, spacing: Spacing) -> Int {
+  claim if ties >= 0 {
+    2 * (result * units_per_foot - ties * spacing.units).abs() <= units_per_foot
+  }
+
   (ties * spacing.units + units_per_foot / 2) / units_per_foot
 }
 

@@ -31,3 +31,27 @@ test "the printout has every mark, whatever the list on the screen is showing" {
   tab.set_printing(true)
   expect tab.texts(css(".bundle li b")) == List.filled_by(40, index => "{6 * index + 6}")
 }
+
+test "the printout and the spreadsheet put each mark under its own bundle" {
+  tab = open_track(sketch("...FFF".repeat(3) + ".".repeat(20) + "...FFF".repeat(2) + "..."))
+  enter(tab, "Ties in a bundle", "3")
+  tab.click("Save")
+  tab.click("Marking list, for a spreadsheet")
+  expect tab.downloads()[0].text().lines()[1..] == [
+    "6,10,Failed,Straight,Failed in a row,1",
+    "12,22,Failed,Straight,Failed in a row,1",
+    "18,34,Failed,Straight,Failed in a row,1",
+    "44,86,Failed,Straight,Failed in a row,2",
+    "50,98,Failed,Straight,Failed in a row,2",
+  ]
+
+  // The crew needs the ties as they were found, whichever view is on the screen.
+  tab.click("After the work")
+  tab.set_printing(true)
+  expect tab.texts(css(".bundle :is(span, li)")) == [
+    "Bundle 1: drop at tie 12, 22 ft", "3 to use, 0 spare",
+    "6 failed, 10 ft", "12 failed, 22 ft", "18 failed, 34 ft",
+    "Bundle 2: drop at tie 44, 86 ft", "2 to use, 1 spare",
+    "44 failed, 86 ft", "50 failed, 98 ft",
+  ]
+}
