@@ -5,15 +5,27 @@ import ./rules/sketch { small_limits }
 import ./rules/survey { Survey }
 import ./rules/track { Tie }
 
-// Opens the page on a track whose ties are two feet apart. A row on the screen has 50 of them.
-pub fn open_track(ties: [Tie]) -> BrowserTab {
+// The width of a window in which a row has this many ties.
+pub table window_for(row_length: Int) -> Int {
+  20 => 390
+  40 => 900
+  50 => 1280
+  80 => 1800
+  else => panic("the page draws no such rows")
+}
+
+// Opens the page on a track whose ties are two feet apart.
+pub fn open_track(ties: [Tie], row_length: Int = 50) -> BrowserTab {
   survey = Survey { name: "Test spur", ties, limits: small_limits, spacing: 24 }
   tab = open_blank_tab()
-  tab.resize(1280, 900)
+  tab.resize(window_for(row_length), 900)
   tab.store(:local, "survey", json.encode(survey))
   tab.visit("/")
   tab
 }
+
+// How many ties the page has drawn in its first row.
+pub fn ties_in_row(tab: BrowserTab) -> Int { tab.count(css(".ties:has([data-tie='1']) .tie")) }
 
 // The numbers of the ties that are drawn with a class.
 pub fn drawn(tab: BrowserTab, class: Str) -> List<Int> {
@@ -26,29 +38,31 @@ pub fn drawn(tab: BrowserTab, class: Str) -> List<Int> {
 }
 
 // The numbers of the first and last ties that a mark on the track lines up with.
-pub fn ties_under(tab: BrowserTab, selector: Str) -> (Int, Int) {
+pub fn ties_under(tab: BrowserTab, selector: Str, row_length: Int = 50) -> (Int, Int) {
   (rows, mark) = (tab.bounding_box(css(".rows")), tab.bounding_box(css(selector)))
-  first = ((mark.y - rows.y) / 108.0).floor() * 50.0 + (mark.x - rows.x) * 50.0 / rows.width
-  end = first + mark.width * 50.0 / rows.width
+  columns = F64(row_length)
+  first = ((mark.y - rows.y) / 108.0).floor() * columns + (mark.x - rows.x) * columns / rows.width
+  end = first + mark.width * columns / rows.width
   (first.round().to_int_clamped(0, 9999) + 1, end.round().to_int_clamped(0, 9999))
 }
 
 // Where a tie is, in pixels from the corner of the first row.
-pub fn place_of(tab: BrowserTab, number: Int) -> (F64, F64) {
+pub fn place_of(tab: BrowserTab, number: Int, row_length: Int = 50) -> (F64, F64) {
   width = tab.bounding_box(css(".rows")).width
-  ((F64((number - 1) % 50) + 0.5) * width / 50.0, F64((number - 1) / 50 * 108 + 50))
+  (row, column) = ((number - 1) / row_length, (number - 1) % row_length)
+  ((F64(column) + 0.5) * width / F64(row_length), F64(row * 108 + 50))
 }
 
-pub fn point_at_tie(tab: BrowserTab, number: Int) {
-  (x, y) = place_of(tab, number)
+pub fn point_at_tie(tab: BrowserTab, number: Int, row_length: Int = 50) {
+  (x, y) = place_of(tab, number, row_length: row_length)
   tab.point_at(css(".rows"), x, y)
 }
 
-pub fn paint(tab: BrowserTab, brush: Str, from: Int, to: Int) {
+pub fn paint(tab: BrowserTab, brush: Str, from: Int, to: Int, row_length: Int = 50) {
   tab.click(css(".brushes button", text: brush))
-  point_at_tie(tab, from)
+  point_at_tie(tab, from, row_length: row_length)
   tab.pointer_down()
-  point_at_tie(tab, to)
+  point_at_tie(tab, to, row_length: row_length)
   tab.pointer_up()
 }
 
