@@ -7,10 +7,10 @@ import ./rules/track { Tie }
 
 // The width of a window in which a row has this many ties.
 pub table window_for(row_length: Int) -> Int {
-  20 => 390
-  40 => 900
-  50 => 1280
-  80 => 1800
+  20   => 390
+  40   => 900
+  50   => 1280
+  80   => 1800
   else => panic("the page draws no such rows")
 }
 

@@ -16,6 +16,9 @@ pub data Stroke { brush: Brush, began: Size, ended: Size }
 
 // Joints don't come side by side, so that brush only touches the tie where it ends.
 fn Stroke.covers(self, at: Int) -> Bool {
+  claim result
+    == (at == @ended or (@brush != :joint and (@began <= at < @ended or @ended < at <= @began)))
+
   if @brush == :joint { at == @ended } else { min(@began, @ended) <= at <= max(@began, @ended) }
 }
 
@@ -23,6 +26,17 @@ fn Stroke.covers(self, at: Int) -> Bool {
 pub fn Stroke.applied_to(self, ties: [Tie]) -> List<Tie> {
   claim result.size == ties.size
   claim every at in 0..ties.size { @covers(at) or result[at] == ties[at] }
+  claim every at in 0..ties.size {
+    if @began < ties.size and @covers(at) { @brush.has_painted(result[at], ties[at], ties[@began]) }
+  }
+
+  // Marking a curve, a joint or a lock never hides a bad tie, and no brush rubs out another's mark.
+  claim every at, tie in ties {
+    (@brush is :sound | :worn | :failed or result[at].condition == tie.condition)
+      and (@brush == :curve or result[at].is_curve == tie.is_curve)
+      and (@brush == :joint or result[at].has_joint == tie.has_joint)
+      and (@brush == :locked or result[at].is_locked == tie.is_locked)
+  }
 
   first = ties.get(@began) else return ties
   List.filled_by(ties.size, at => if @covers(at) {
@@ -30,6 +44,17 @@ pub fn Stroke.applied_to(self, ties: [Tie]) -> List<Tie> {
   } else {
     ties[at]
   })
+}
+
+spec fn Brush.has_painted(self, tie: Tie, before: Tie, first: Tie) -> Bool {
+  match self {
+    :sound => tie.condition == :sound
+    :worn => tie.condition == :worn
+    :failed => tie.condition == :failed
+    :curve => tie.is_curve != first.is_curve
+    :joint => tie.has_joint != before.has_joint
+    :locked => tie.is_locked != first.is_locked
+  }
 }
 
 fn Brush.painted(self, tie: Tie, first: Tie) -> Tie {

@@ -11,6 +11,14 @@ pub fn piece_of(from: Size, to: Size, row_start: Size, length: RowLength) -> Pie
     (from <= row_start + column < to) == (result is some(piece) and piece.from <= column < piece.to)
   }
 
+  // A piece stays within its row, and is only left open at a side where the range goes on.
+  claim if result is some(piece) {
+    0 <= piece.from
+      and piece.to <= length
+      and piece.began_earlier == (from < row_start)
+      and piece.goes_on == (to > row_start + length)
+  }
+
   (first, end) = (Int(from) - row_start, Int(to) - row_start)
   if end <= 0 or first >= length { return none }
   Piece {

@@ -48,6 +48,13 @@ pub fn Survey.length(self) -> TrackLength { @ties.size }
 
 // Ties are added or taken away at the far end.
 pub fn Survey.resize(edit self, length: TrackLength) {
+  claim @ties.size == length
+  claim every at in 0..length {
+    @ties[at] == if at < old @ties.size { (old @ties)[at] } else { Tie {} }
+  }
+
+  claim identical(self, Survey { ..old self, ties: @ties })
+
   @ties = List.filled_by(length, at => @ties.get(at) else Tie {})
 }
 

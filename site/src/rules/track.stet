@@ -24,6 +24,12 @@ pub fn Tie.is_replaceable(self) -> Bool { @condition != :sound and not @is_locke
 
 // The unbroken ranges of ties that pass a test, such as a track's curves.
 pub fn runs_of(ties: [Tie], is_in: fn(Tie) -> Bool) -> List<(Size, Size)> {
+  claim every at, tie in ties {
+    is_in(tie) == any run in result { run.0 <= at < run.1 }
+  }
+
+  claim every run in result { run.0 < run.1 <= ties.size }
+
   var runs = List<(Size, Size)>()
   for at, tie in ties {
     if not is_in(tie) { continue }
