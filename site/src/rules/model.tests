@@ -1,0 +1,162 @@
+// Compares whole reports with a slow model. The model is written from README.md, and calls none of
+// the code that it checks.
+import random
+import ./checks { Rule }
+import ./limits { Limits, Standard }
+import ./lists
+import ./report { report_for }
+import ./survey { Survey }
+import ./track { Condition, Tie }
+
+// `short_by` is how many more sound ties a stretch or a joint needs.
+data Breach { rule: Rule, from: Int, to: Int, limit: Int, short_by: Int = 0, is_curve: Bool }
+
+fn breach_of(rule: Rule, ties: [Tie], limits: Limits, from: Int, to: Int) -> Breach? {
+  is_curve = ties[from..to].any(tie => tie.is_curve)
+  (straight, local) = (limits.straight, if is_curve { limits.curve } else { limits.straight })
+  limit = match rule {
+    :row => min(straight.failed_in_row, local.failed_in_row)
+    :stretch => max(straight.sound_in_stretch, local.sound_in_stretch)
+    :joint => max(straight.sound_at_joint, local.sound_at_joint)
+  }
+
+  if rule == :row {
+    if to - from <= limit or ties[from..to].any(tie => tie.condition != :failed) { return none }
+    return Breach { rule, from, to, limit, is_curve }
+  }
+
+  short_by = Int(limit) - ties[from..to].count(tie => tie.condition == :sound)
+  if short_by <= 0 { return none }
+  Breach { rule, from, to, limit, short_by, is_curve }
+}
+
+fn all_breaches(ties: [Tie], limits: Limits) -> List<Breach> {
+  var ranges = List<(Rule, Int, Int)>()
+  for at, tie in ties {
+    for to in at + 1..=ties.size {
+      ranges.push((:row, at, to))
+      if to - at == min(limits.stretch, ties.size) { ranges.push((:stretch, at, to)) }
+    }
+
+    if tie.has_joint {
+      ranges.push(
+        (:joint, max(Int(at) - limits.joint_reach, 0), min(at + limits.joint_reach + 1, ties.size))
+      )
+    }
+  }
+
+  ranges.filter_map(((rule, from, to)) => breach_of(rule, ties, limits, from, to))
+}
+
+// Breaches of one rule that share a tie are read as one, unless they're at joints.
+fn expected_lines(rule: Rule, ties: [Tie], limits: Limits) -> List<Text> {
+  var groups = List<List<Breach>>()
+  for breach in all_breaches(ties, limits).filter(it => it.rule == rule) {
+    if rule != :joint and groups.last() is some(group) and group.any(it => breach.from < it.to) {
+      groups[groups.size - 1].push(breach)
+    } else {
+      groups.push([breach])
+    }
+  }
+
+  groups.map(group => line_for(group))
+}
+
+fn line_for(group: [Breach]) -> Text {
+  (from, to) = (group[0].from, group.sorted_by(it => -it.to)[0].to)
+  worst = group.sorted_by(it => (-it.short_by, not it.is_curve))[0]
+  (sound, length) = (worst.limit - worst.short_by, worst.to - worst.from)
+  place = if to - from == 1 { "Tie {from + 1}" } else { "Ties {from + 1}–{to}" }
+  problem = match worst.rule {
+    :row => "{to - from} failed in a row, limit"
+    :stretch if group.size == 1 => "{sound} sound in these {length}, needs"
+    :stretch => "{sound} sound in the worst {length}, needs"
+    :joint => "{sound} sound at a joint, needs"
+  }
+
+  "{place}: {problem} {worst.limit}{if worst.is_curve { " on a curve" } else { "" }}"
+}
+
+// Ties are often failed and locked, and the row limits are often far apart, so that a row which
+// can't be cleared often meets the end of a curve.
+fn random_survey(edit rng: random.Rng, longest: Int) -> Survey {
+  ties = List.filled_by(1 + rng.below(longest), _ => Tie {
+    condition: [Condition.sound, :worn, :failed, :failed, :failed, :failed][rng.below(6)],
+    is_curve: rng.below(5) == 0,
+    has_joint: rng.below(5) == 0,
+    is_locked: rng.below(3) == 0,
+  })
+
+  limits = Limits {
+    straight: Standard {
+      failed_in_row: rng.below(7),
+      sound_in_stretch: rng.below(3),
+      sound_at_joint: rng.below(2),
+    },
+    curve: Standard {
+      failed_in_row: rng.below(3),
+      sound_in_stretch: rng.below(4),
+      sound_at_joint: rng.below(3),
+    },
+    stretch: 1 + rng.below(8),
+    joint_reach: rng.below(3),
+  }
+
+  Survey { name: "", ties, limits, bundle_size: 1 + rng.below(4), longest_carry: rng.below(12) }
+}
+
+test "the findings read as the model's do, before the work and after it" (seed: u32) {
+  var rng = random.new(seed)
+  survey = random_survey(edit rng, 30)
+  report = report_for(survey)
+  for rule in Rule.all {
+    found = report.findings.filter(it => it.rule == rule)
+    unmet = report.unmet.filter(it => it.rule == rule)
+    expect found.map(it => "{it.place()}: {it.problem()}")
+      == expected_lines(rule, survey.ties, survey.limits)
+    expect unmet.map(it => "{it.place()}: {it.problem()}")
+      == expected_lines(rule, report.after, survey.limits)
+  }
+}
+
+test "each mark has a reason, which is the breaches that its tie is in" (seed: u32) {
+  var rng = random.new(seed)
+  survey = random_survey(edit rng, 30)
+  breaches = all_breaches(survey.ties, survey.limits)
+  for mark in lists.marks(survey, report_for(survey)) {
+    var reasons = List<Text>()
+    for (rule, name) in [
+      (Rule.row, "Failed in a row"),
+      (:stretch, "Weak stretch"),
+      (:joint, "Weak joint"),
+    ] {
+      if breaches.any(it => it.rule == rule and it.from < mark.tie <= it.to) { reasons.push(name) }
+    }
+
+    expect not reasons.is_empty() and mark.reasons == reasons.join(", ")
+  }
+}
+
+fn can_be_replaced(tie: Tie) -> Bool { tie.condition != :sound and not tie.is_locked }
+
+// The ties used, and then the failed ones left. It's none if a breach is left that could be helped.
+fn cost(list: [Size], survey: Survey) -> (Int, Int)? {
+  var after: List<Tie> = copy survey.ties
+  for at in list { after[at].condition = :sound }
+  left = all_breaches(after, survey.limits)
+  if left.any(it => after[it.from..it.to].any(can_be_replaced)) { return none }
+  (list.size, after.count(tie => tie.condition == :failed))
+}
+
+test "of all the lists for a small track, the model finds none better" (seed: u32) {
+  set_time_limit(120s)
+  var rng = random.new(seed)
+  survey = random_survey(edit rng, 10)
+  var rivals: List<List<Size>> = [[]]
+  for at, tie in survey.ties {
+    if can_be_replaced(tie) { rivals.append(rivals.map(rival => rival + [at])) }
+  }
+
+  expect cost(report_for(survey).list, survey)
+    == rivals.filter_map(it => cost(it, survey)).sorted()[0]
+}
