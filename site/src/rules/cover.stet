@@ -1,7 +1,7 @@
 // The puzzle behind a plan, with the railroad left out: pick the fewest of the open places, so that
 // each of some ranges gets as many picks as it demands.
 
-pub data Demand { from: Size, to: Size, picks: Int } where from <= to
+pub data Demand { from: Size, to: Size, picks: Size } where from <= to
 
 // How many of the flags in a range are set.
 pub fn tally(flags: [Bool], from: Size, to: Size) -> Int {

@@ -104,7 +104,7 @@ fn demand_of(ties: [Tie], open: [Bool], check: Check) -> Demand {
     }
   }
 
-  shortfall = check.needed() - check.good_ties(ties)
+  shortfall = max(check.needed() - check.good_ties(ties), 0)
   Demand {
     from: check.from,
     to: check.to,

@@ -2,6 +2,7 @@
 import ./bundles { Drop, is_ascending, place_drops, supplies }
 import ./checks { all_checks, breaches }
 import ./cover { tally }
+import ./favor
 import ./findings { Finding, gather, holds, includes, sums_up }
 import ./plan { choose, does_the_job, is_exhausted, renewed }
 import ./survey { Survey }
@@ -59,6 +60,16 @@ pub fn report_for(survey: Survey) -> Report {
 
   // None is dropped beyond the end of the track.
   claim every drop in result.drops { drop.at < survey.ties.size }
+
+  // No survey causes a panic, unless it's in the two searches that are only tested.
+  claim never panics except [
+    favor.gaps_of,
+    favor.raise_until_paired,
+    favor.search_from,
+    favor.pair_up,
+    bundles.best_cuts,
+    bundles.total_carry,
+  ]
 
   checks = all_checks(survey.ties, survey.limits)
   picks = choose(survey.ties, checks)

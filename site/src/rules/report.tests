@@ -1,4 +1,5 @@
 import ./limits { Limits, Standard }
+import ./lists
 import ./sample { sample_survey }
 import ./sketch { sketch, small_limits }
 
@@ -69,4 +70,26 @@ test "repainting one tie of the sample leaves the picks on far stretches where t
     expect after.filter(tie => (Int(tie) - at).abs() > 150)
       == before.filter(tie => (Int(tie) - at).abs() > 150)
   }
+}
+
+test "any survey that could be opened gets a report, and both of the crew's lists" (
+  survey: Survey,
+) {
+  report = report_for(survey)
+  expect lists.marks(survey, report).size == report.list.size
+  expect lists.deliveries(survey, report).sum(line => line.used) == report.list.size
+}
+
+test "the longest list is shared out, among the smallest bundles and the largest" {
+  set_time_limit(120s)
+  (bundle_size, bundles) = each((1, 10_000), (200, 50))
+  limits = Limits {
+    ..small_limits,
+    straight: Standard { ..small_limits.straight, failed_in_row: 0 },
+  }
+
+  ties = sketch("F".repeat(10_000))
+  report =
+    report_for(Survey { name: "", ties, limits, spacing: 10, bundle_size, longest_carry: 5280 })
+  expect report.list.size == 10_000 and report.drops.size == bundles and report.unmet.is_empty()
 }
