@@ -17,6 +17,8 @@ pub proof fn names_every_breach(survey: Survey, report: Report) {
   claim is_true_account(report.unmet, survey.ties, report.after, survey.limits)
 
   gathers_a_true_account(report.findings, survey.ties, survey.ties, survey.limits)
+
+  // The work moves no curve or joint, so the same checks serve after it.
   gathers_a_true_account(report.unmet, survey.ties, report.after, survey.limits)
 }
 
@@ -26,7 +28,7 @@ pub proof fn gives_up_on_no_tie(survey: Survey, report: Report, finding: Finding
   require report.unmet.has(finding) and finding.from <= at < finding.to
   claim report.list.has(at) or survey.ties[at].condition == :sound or survey.ties[at].is_locked
 
-  // The tie is in a check that still fails, and the plan has done all that it can for that check.
+  // The tie is in a check that still fails.
   left = breaches(all_checks(survey.ties, survey.limits), report.after)
   prove left.has(finding.worst) and is_tight(finding, left, report.after)
   prove any check in left { check.from <= at < check.to } by {
@@ -40,6 +42,7 @@ pub proof fn gives_up_on_no_tie(survey: Survey, report: Report, finding: Finding
     }
   }
 
+  // The plan has done all that it can for such a check.
   prove every check in left { is_exhausted(report.picks, survey.ties, check) }
 }
 

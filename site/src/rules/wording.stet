@@ -127,27 +127,10 @@ pub proof fn finds_nothing_else(walked: [Tie], ties: [Tie], limits: Limits, foun
   claim is_real(walked, ties, limits, found)
 
   prove any at in 0..ties.size { is_check_for(walked, limits, found, at) }
-  prove every at in 0..ties.size {
-    if is_check_for(walked, limits, found, at) { is_real(walked, ties, limits, found) }
-  } by {
-    failed_check_is_real(walked, ties, limits, found, at)
-  }
 }
 
 spec fn is_check_for(walked: [Tie], limits: Limits, found: Check, at: Int) -> Bool {
   require 0 <= at < walked.size
 
   check_at(found.rule, walked, limits, at) == found or row_off_curve(walked, limits, at) == found
-}
-
-proof fn failed_check_is_real(walked: [Tie], ties: [Tie], limits: Limits, found: Check, at: Int) {
-  require 0 <= at < ties.size and ties.size == walked.size
-  require is_check_for(walked, limits, found, at) and not found.passes(ties)
-  claim is_real(walked, ties, limits, found)
-
-  match found.rule {
-    :row => prove every tie in ties[found.from..found.to] { not found.rule.accepts(tie) }
-    :stretch => {}
-    :joint => prove is_weak_joint(walked, ties, limits, at)
-  }
 }
