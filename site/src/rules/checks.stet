@@ -20,6 +20,7 @@ pub fn Rule.accepts(self, tie: Tie) -> Bool {
 
 pub fn Check.good_ties(self, ties: [Tie]) -> Int {
   require @to <= ties.size
+  claim @rule == :row or result == ties[@from..@to].count(tie => tie.condition == :sound)
 
   ties[@from..@to].count(tie => @rule.accepts(tie))
 }

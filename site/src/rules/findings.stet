@@ -39,11 +39,20 @@ pub spec fn is_whole_row(ties: [Tie], from: Int, to: Int) -> Bool {
 
 // The findings give all of these breaches and nothing more, with true counts.
 pub spec fn sums_up(findings: [Finding], breaches: [Check], ties: [Tie]) -> Bool {
-  (every breach in breaches { includes(findings, breach) }) and every finding in findings {
-    breaches.has(finding.worst)
-      and holds(finding, finding.worst)
-      and is_tight(finding, breaches, ties)
-      and finding.good_ties == finding.worst.good_ties(ties)
+  (every breach in breaches { does_justice_to(findings, breach, ties) })
+    and every finding in findings {
+      breaches.has(finding.worst)
+        and holds(finding, finding.worst)
+        and is_tight(finding, breaches, ties)
+        and finding.good_ties == finding.worst.good_ties(ties)
+    }
+}
+
+// The breach is in a finding, and is no further from passing than that finding says.
+spec fn does_justice_to(findings: [Finding], breach: Check, ties: [Tie]) -> Bool {
+  breach.to <= ties.size and any finding in findings {
+    holds(finding, breach)
+      and breach.needed() - breach.good_ties(ties) <= finding.worst.needed() - finding.good_ties
   }
 }
 
@@ -51,14 +60,6 @@ pub fn gather(breaches: [Check], ties: [Tie]) -> List<Finding> {
   proved require fit(breaches, ties)
   proved require every breach in breaches { not breach.passes(ties) }
   claim sums_up(result, breaches, ties)
-
-  // No breach is further from passing than its finding says.
-  claim every breach in breaches {
-    any finding in result {
-      holds(finding, breach)
-        and breach.needed() - breach.good_ties(ties) <= finding.worst.needed() - finding.good_ties
-    }
-  }
 
   // The findings come in walking order.
   claim every index in 1..result.size { result[index - 1].from <= result[index].from }

@@ -60,9 +60,8 @@ pub fn Survey.resize(edit self, length: TrackLength) {
 
 // A distance in ties, to the nearest foot.
 pub fn feet(ties: Int, spacing: Spacing) -> Int {
-  claim if ties >= 0 {
-    2 * (result * units_per_foot - ties * spacing.units).abs() <= units_per_foot
-  }
+  // It's never out by more than six inches.
+  claim if ties >= 0 { (result * 12 * 100 - ties * spacing.units).abs() <= 6 * 100 }
 
   (ties * spacing.units + units_per_foot / 2) / units_per_foot
 }
