@@ -41,17 +41,35 @@ The brief leaves these open. They're the choices to check against your railroad'
 ## What's proved
 
 These hold for every track and every set of limits, whenever the page works out a report. They're in
-site/src/rules, where report.stet gathers the main claims, and wording.stet ties the checks to the
-limits as an inspector would word them.
+site/src/rules. wording.stet defines a breach as an inspector would, report.stet gathers the claims
+about a report, and promises.stet joins the two and carries them on to the crew's lists.
 
-- **Every stretch is checked.** Each row that's too long, each weak stretch and each weak joint is
-  found, wherever it starts, and each finding holds a real breach. Cutting a range into the screen's
-  rows loses no tie of it.
-- **The list clears every limit, or the limit is named.** A limit is left in breach only where every
-  tie that isn't sound or locked is already on the list. No sound or locked tie is ever listed.
+- **Every stretch is checked.** Each row that's too long and each weak stretch lies within a
+  finding, wherever it starts. Each weak joint has a finding on exactly its own ties.
+- **A finding is no wider than its breaches.** A row is one whole run of failed ties, and each tie
+  of a stretch's finding is in a weak stretch. It has the limit and the sound ties of a real breach,
+  and no breach is worse than its finding says. On a curve, each value is the stricter one entered.
+- **The list clears every limit, or the limit is named.** Every tie under a "Can't be met" is sound,
+  locked or on the list. No sound or locked tie is ever listed.
 - **No shorter list does that.**
-- **The bundles hold enough.** Each listed tie comes from exactly one bundle, within the longest
-  carry, and no bundle serves more ties than it holds.
+- **The bundles hold enough.** The marking list has each listed tie once, in walking order, under
+  the bundle that serves it and within the longest carry. A bundle's ties used are its marks, and
+  used and spare add up to one bundle, with no spare below zero. It's dropped among its own ties,
+  and so on the track. The tie numbers, feet and conditions on both lists are right.
+- **Editing changes only what it should.** A stroke paints every tie that it spans and no other, or
+  for a joint just the last, and leaves their other marks alone. A new length keeps the ties that fit.
+- **Cutting a range to one row of the screen** covers just those of its ties that are in that row.
+
+The proofs stop at the values that the views are given, and at the stroke that they make. They don't
+show that a report is always finished: it's proved not to panic except in the two searches below,
+and it isn't proved to end.
+
+## What's checked on every call
+
+Two searches aren't proved, so proved code checks what they propose. One swaps worn ties on the list
+for failed ones, and is ignored unless its list is as good. The other shares the list among bundles,
+and is followed only while a bundle can hold and reach its ties. Each number that's typed, opened or
+loaded is checked against its range.
 
 ## What's only tested
 
@@ -60,9 +78,13 @@ limits as an inspector would word them.
   track with hardly a sound tie can reach. The list is then as short, but may have more worn ties.
 - The drops use the fewest bundles, and then the least carrying, of any way to cut the list into
   runs of neighbors. That's compared with a slow search.
-- That a highlight is no wider than its breaches, and the words and numbers that describe it.
-- All that's drawn, printed or exported, including turning the report into tie numbers and feet.
-- Painting, the keys, undo, saving, files, and two tabs at once.
+- Breaches that overlap are merged into one finding. That, a finding's place and problem in words,
+  and the reasons beside each mark are compared with a slow model of the rules above.
+- The other wording, such as why a limit can't be met, and the range of marks beside a bundle.
+- All that's drawn, printed or exported, including the four figures at the top.
+- Laying the track out in rows, and finding the tie under the pointer. Breaches and strokes that
+  span two rows are tried at each length of row: 20, 40, 50 and 80 ties.
+- The keys, undo, a new survey's joints, saving, files, and two tabs at once.
 
 ## The code
 
