@@ -1,6 +1,6 @@
 // What a report promises an inspector. These are about rows, stretches and joints as wording.stet
 // has them, so a tie that the checks overlook would break a proof here. None of this is built.
-import ./checks { Rule, all_checks, breaches }
+import ./checks { Check, Rule, all_checks, breaches }
 import ./findings { Finding, is_tight, sums_up }
 import ./limits { Limits }
 import ./lists { Delivery, Mark }
@@ -46,19 +46,23 @@ pub proof fn gives_up_on_no_tie(survey: Survey, report: Report, finding: Finding
   prove every check in left { is_exhausted(report.picks, survey.ties, check) }
 }
 
-// If any choice of ties would bring the track within its limits, then the list is no longer.
+// The list is no longer than any other that leaves a breach only where nothing more can be done.
 pub proof fn wastes_no_tie(survey: Survey, report: Report, rival: List<Bool>) {
   require report_for(survey) returns _ and report_for(survey) == report
   require is_allowed(rival, survey.ties)
-  require is_true_account([], survey.ties, renewed(survey.ties, rival), survey.limits)
+  require every breach: Check {
+    if is_real(survey.ties, renewed(survey.ties, rival), survey.limits, breach) {
+      is_exhausted(rival, survey.ties, breach)
+    }
+  }
+
   claim report.list.size <= rival.count(it => it)
 
+  // A check that the rival fails is a real breach, so the rival has done all that it can for it.
   checks = all_checks(survey.ties, survey.limits)
   after = renewed(survey.ties, rival)
-  prove every check in checks { check.passes(after) } by {
-    if not check.passes(after) {
-      wording.finds_nothing_else(survey.ties, after, survey.limits, check)
-    }
+  prove every check in breaches(checks, after) { is_exhausted(rival, survey.ties, check) } by {
+    wording.finds_nothing_else(survey.ties, after, survey.limits, check)
   }
 
   prove does_the_job(rival, survey.ties, checks)
