@@ -36,6 +36,19 @@ test "a locked row at either end of a curve is cut as short as it can be" {
   expect entering.list == [4] and entering.unmet.map(it => it.place()) == ["Ties 6–7"]
 }
 
+test "locked ties aren't given as the only obstacle where a curve's limit asks too much" {
+  limits = Limits {
+    ..small_limits,
+    straight: Standard { ..small_limits.straight, sound_in_stretch: 4 },
+    curve: Standard { ..small_limits.curve, sound_in_stretch: 7 },
+  }
+
+  ties = sketch("wwwww.......", curves: "         ccc", locks: "LLLLL")
+  unmet = report_for(Survey { name: "", ties, limits }).unmet
+  expect unmet.map(it => "{it.place()}: {it.obstacle()}")
+    == ["Ties 1–12: The limit on a curve asks for 7 sound ties out of 6."]
+}
+
 test "on a whole mile, no worn tie is listed where a failed one nearby would do" {
   survey = sample_survey()
   report = report_for(survey)
