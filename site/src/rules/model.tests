@@ -137,6 +137,28 @@ test "each mark has a reason, which is the breaches that its tie is in" (seed: u
   }
 }
 
+test "locked ties are blamed just where new ties throughout would clear the finding" (seed: u32) {
+  var rng = random.new(seed)
+  var survey = random_survey(edit rng, 30)
+
+  // These are near the length of a stretch, so that one of the two is often beyond it.
+  survey.limits.straight.sound_in_stretch = survey.limits.stretch - rng.below(2)
+  survey.limits.curve.sound_in_stretch = survey.limits.stretch + rng.below(2)
+  left = all_breaches(survey.ties.map(tie => Tie { ..tie, condition: :sound }), survey.limits)
+  for finding in report_for(survey).unmet {
+    would_stay = left.any(
+      it => it.rule == finding.rule
+        and if it.rule == :joint {
+          it.from == finding.from and it.to == finding.to
+        } else {
+          finding.has(it.from)
+        }
+    )
+
+    expect finding.obstacle().contains("locked") == not would_stay
+  }
+}
+
 fn can_be_replaced(tie: Tie) -> Bool { tie.condition != :sound and not tie.is_locked }
 
 // The ties used, and then the failed ones left. It's none if a breach is left that could be helped.
