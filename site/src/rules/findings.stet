@@ -2,8 +2,16 @@
 import ./checks { Check, Rule, fit }
 import ./track { Tie }
 
-// `worst` is the check that's furthest from passing, and `good_ties` is what it has.
-pub data Finding { rule: Rule, from: Size, to: Size, worst: Check, good_ties: Int }
+pub data Finding {
+  rule: Rule,
+  from: Size,
+  to: Size,
+  // This is the check that's furthest from passing, and `good_ties` is what it has.
+  worst: Check,
+  good_ties: Int,
+  // This one needs the most good ties. It may be beyond reach even if the worst one isn't.
+  strictest: Check,
+}
 
 pub fn Finding.has(self, at: Int) -> Bool { @from <= at < @to }
 
@@ -92,7 +100,8 @@ fn finding_of(breach: Check, ties: [Tie]) -> Finding {
     while to < ties.size and ties[to].condition == :failed { to += 1 }
   }
 
-  Finding { rule: breach.rule, from, to, worst: breach, good_ties: breach.good_ties(ties) }
+  good_ties = breach.good_ties(ties)
+  Finding { rule: breach.rule, from, to, worst: breach, good_ties, strictest: breach }
 }
 
 // Each joint is a finding of its own, however near the next one is.
@@ -101,10 +110,11 @@ fn Finding.runs_into(self, breach: Check) -> Bool {
 }
 
 fn Finding.joined(self, breach: Check, good_ties: Int) -> Finding {
-  to = max(@to, breach.to)
+  strictest = if breach.needed() > @strictest.needed() { breach } else { @strictest }
+  wider = Finding { ..self, to: max(@to, breach.to), strictest }
   is_worse =
     (breach.needed() - good_ties, breach.is_curve) > (@worst.needed() - @good_ties, @worst.is_curve)
-  if is_worse { Finding { ..self, to, worst: breach, good_ties } } else { Finding { ..self, to } }
+  if is_worse { Finding { ..wider, worst: breach, good_ties } } else { wider }
 }
 
 pub fn Finding.place(self) -> Text {
@@ -113,21 +123,25 @@ pub fn Finding.place(self) -> Text {
 
 pub fn Finding.problem(self) -> Text {
   length = @worst.to - @worst.from
-  on_curve = if @worst.is_curve { " on a curve" } else { "" }
+  limit = "{@worst.limit}{on_curve(@worst)}"
   which = if @to - @from > length { "the worst" } else { "these" }
   match @rule {
-    :row => "{@to - @from} failed in a row, limit {@worst.limit}{on_curve}"
-    :stretch => "{@good_ties} sound in {which} {length}, needs {@worst.limit}{on_curve}"
-    :joint => "{@good_ties} sound at a joint, needs {@worst.limit}{on_curve}"
+    :row => "{@to - @from} failed in a row, limit {limit}"
+    :stretch => "{@good_ties} sound in {which} {length}, needs {limit}"
+    :joint => "{@good_ties} sound at a joint, needs {limit}"
   }
 }
 
 // Why a finding is still there after the work.
 pub fn Finding.obstacle(self) -> Text {
-  length = @worst.to - @worst.from
-  if @worst.needed() > length {
-    "The limit asks for {@worst.limit} sound ties out of {length}."
+  length = @strictest.to - @strictest.from
+  if @strictest.needed() > length {
+    "The limit{on_curve(@strictest)} asks for {@strictest.limit} sound ties out of {length}."
   } else {
     "Only replacing locked ties would clear it."
   }
+}
+
+fn on_curve(check: Check) -> Str {
+  if check.is_curve { " on a curve" } else { "" }
 }
