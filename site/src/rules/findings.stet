@@ -56,11 +56,13 @@ pub spec fn sums_up(findings: [Finding], breaches: [Check], ties: [Tie]) -> Bool
     }
 }
 
-// The breach is in a finding, and is no further from passing than that finding says.
+// The breach is in a finding, and is no further from passing than that finding says. Each breach of
+// a row is one tie from passing, so there it's the curve's limit that mustn't be passed over.
 spec fn does_justice_to(findings: [Finding], breach: Check, ties: [Tie]) -> Bool {
   breach.to <= ties.size and any finding in findings {
     holds(finding, breach)
       and breach.needed() - breach.good_ties(ties) <= finding.worst.needed() - finding.good_ties
+      and (breach.rule != :row or not breach.is_curve or finding.worst.is_curve)
   }
 }
 

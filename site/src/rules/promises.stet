@@ -22,6 +22,39 @@ pub proof fn names_every_breach(survey: Survey, report: Report) {
   gathers_a_true_account(report.unmet, survey.ties, report.after, survey.limits)
 }
 
+// A failed row that reaches a curve is never quoted the looser limit of straight track. A report's
+// findings sum up its breaches, both as the track was found and after the work.
+pub proof fn holds_rows_to_the_curve(
+  findings: [Finding],
+  walked: [Tie],
+  ties: [Tie],
+  limits: Limits,
+  from: Size,
+  to: Size,
+  at: Size,
+) {
+  require ties.size == walked.size
+  require sums_up(findings, breaches(all_checks(walked, limits), ties), ties)
+  require is_long_row(walked, ties, limits, from, to) and from <= at < to and walked[at].is_curve
+  claim any found in findings {
+    found.rule == :row and found.has(at) and found.worst.limit <= limits.curve.failed_in_row
+  }
+
+  broken = breaches(all_checks(walked, limits), ties)
+  prove every check in broken { is_real(walked, ties, limits, check) } by {
+    wording.finds_nothing_else(walked, ties, limits, check)
+  }
+
+  wording.finds_every_long_row(walked, ties, limits, from, to, at)
+  prove any check in broken {
+    check.rule == :row and check.from <= at < check.to and check.is_curve
+  }
+
+  prove any found in findings {
+    found.rule == :row and found.has(at) and found.worst.is_curve
+  }
+}
+
 // No bad tie is left in the track under a "Can't be met", unless it's locked.
 pub proof fn gives_up_on_no_tie(survey: Survey, report: Report, finding: Finding, at: Size) {
   require report_for(survey) returns _ and report_for(survey) == report

@@ -38,6 +38,13 @@ pub fn blank_track(
   first_joint: TrackLength,
   rail_length: TrackLength?,
 ) -> Track {
+  claim result.size == length
+  claim every at, tie in result {
+    after_first = at + 1 - first_joint
+    has_joint = rail_length is some(rail) and after_first >= 0 and after_first % rail == 0
+    tie == Tie { has_joint }
+  }
+
   var ties = List.filled(length, Tie {})
   step = rail_length else return ties
   for number in first_joint..=length by step { ties[number - 1].has_joint = true }
