@@ -1,3 +1,4 @@
+import json
 import test_tabs { css, open_tab }
 import ./pages { drawn, open_track, place_of, point_at_tie }
 import ./rules/sketch { sketch }
@@ -74,6 +75,14 @@ test "two tabs share the survey, and neither can undo the other's work" {
   first.pointer_up()
   expect drawn(first, "failed") == [1, 9] and drawn(second, "failed") == [1, 9]
   expect first.is_disabled("Undo")
+}
+
+// A test can't kill its browser, so this looks in the one area that's copied to disk at each save.
+test "the survey is saved where it outlasts a crash" {
+  tab = open_track(sound_track)
+  tab.press("f")
+  expect json.try_decode<Survey>(tab.stored(:unsent, "survey") else "")?.ties
+    == sketch("F" + ".".repeat(59))
 }
 
 test "painting goes on when the browser can't save it" {
