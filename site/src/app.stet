@@ -24,7 +24,7 @@ view Page() {
       <main>
         if desk.is_unreadable {
           <p class="alert warning" role="alert">
-            "The saved survey couldn't be read, so this is the sample."
+            "The saved survey couldn't be read, so this isn't your latest work."
           </p>
         }
         <Summary/>

@@ -7,7 +7,7 @@ with test_tabs
 test "a saved survey that can't be read gives way to the sample, with a warning" {
   tab = open_tab("/")
   expect tab.count(css(".alert")) == 0
-  tab.store(:local, "survey", "\{")
+  tab.store(each(test_tabs.TabStorageArea.unsent, :local), "survey", "\{")
   tab.reload()
   expect tab.count(css(".alert")) == 1 and tab.value("Number of ties") == "3250"
 }

@@ -7,7 +7,13 @@ import ./rules/sample { sample_survey }
 import ./rules/survey { Survey }
 import ./rules/track { runs_of }
 
-live saved = storage.slot("survey", sample_survey(), on.outside_change: forget_edits())
+// Of the browser's areas, only `:unsent` outlasts a crash. Until something is saved there, the page
+// opens on what an earlier version of it saved.
+live saved_earlier = storage.slot("survey", sample_survey())
+
+live saved =
+  storage.slot("survey", @saved_earlier.value, area: :unsent, on.outside_change: forget_edits())
+
 var history = History<Survey>.new(max_steps: 200)
 
 // A stroke is shown while it's being drawn, and saved as one step when it ends.
@@ -16,7 +22,10 @@ pub var stroke: Stroke? = none
 pub live survey = if @stroke is some(stroke) { painted(@saved.value, stroke) } else { @saved.value }
 pub live report = report_for(@survey)
 pub live curves = runs_of(@survey.ties, tie => tie.is_curve)
-pub live is_unreadable = @saved.is_unreadable
+
+pub live is_unreadable =
+  @saved.is_unreadable or (@saved.found is none and @saved_earlier.is_unreadable)
+
 pub live can_undo = @history.can_undo()
 pub live can_redo = @history.can_redo()
 

@@ -85,6 +85,15 @@ test "the survey is saved where it outlasts a crash" {
     == sketch("F" + ".".repeat(59))
 }
 
+test "a survey that an earlier version saved is carried on with" {
+  tab = test_tabs.open_blank_tab()
+  tab.store(:local, "survey", json.encode(Survey { name: "Mill lead", ties: sketch("..F.") }))
+  tab.visit("/")
+  tab.press("f")
+  tab.reload()
+  expect drawn(tab, "failed") == [1, 3] and tab.value("Survey name") == "Mill lead"
+}
+
 test "painting goes on when the browser can't save it" {
   tab = open_track(sound_track)
   tab.set_storage_full(true)
