@@ -101,3 +101,11 @@ test "painting goes on when the browser can't save it" {
   pages.paint(tab, "Failed", 9, 9)
   expect drawn(tab, "failed") == [1, 9]
 }
+
+test "the browser asks before unsaved painting is left" {
+  tab = open_track(sound_track)
+  tab.set_storage_full(true)
+  pages.paint(tab, "Failed", 1, 9)
+  tab.reload()
+  expect tab.browser_messages() == ["Leave site?"]
+}
