@@ -1,5 +1,5 @@
 import json
-import test_tabs { css, open_tab }
+import test_tabs { BrowserTab, css, open_tab }
 import ./pages { drawn, open_track, place_of, point_at_tie }
 import ./rules/sketch { sketch }
 
@@ -108,4 +108,40 @@ test "the browser asks before unsaved painting is left" {
   pages.paint(tab, "Failed", 1, 9)
   tab.reload()
   expect tab.browser_messages() == ["Leave site?"]
+}
+
+type Edit = key | stroke | limit | length | undo | redo
+
+fn make(tab: BrowserTab, made: Edit) {
+  match made {
+    :key => tab.press("w")
+    :stroke => pages.paint(tab, "Curve", 2, 4)
+    :limit => pages.enter(tab, "Ties in a stretch", "9")
+    :length => pages.enter(tab, "Number of ties", "12")
+    :undo => tab.click("Undo")
+    :redo => tab.click("Redo")
+  }
+}
+
+// It has a step to undo, and one to redo.
+fn open_edited_track() -> BrowserTab {
+  tab = open_track(sketch("........"))
+  for key in ["f", "f", "ctrl+z"] { tab.press(key) }
+  tab
+}
+
+test "after any edit, there's a warning and a question just while it's unsaved" {
+  set_time_limit(120s)
+  tab = open_edited_track()
+  tab.set_storage_full(true)
+  make(tab, each(Edit.all))
+  is_saved_later = each(false, true)
+  if is_saved_later {
+    tab.set_storage_full(false)
+    pages.paint(tab, "Worn", 8, 8)
+  }
+
+  expect tab.is_visible(css(".alert.danger")) == not is_saved_later
+  tab.reload()
+  expect tab.browser_messages().is_empty() == is_saved_later
 }
