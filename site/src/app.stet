@@ -27,6 +27,11 @@ view Page() {
             "The saved survey couldn't be read, so this isn't your latest work."
           </p>
         }
+        if desk.is_unsaved {
+          <p class="alert danger" role="alert">
+            "This browser can't keep the survey. Use Save to keep it as a file before you leave."
+          </p>
+        }
         <Summary/>
         <Overview ties={@shown_ties} findings={screen.highlights}/>
         <Workspace/>

@@ -1,4 +1,5 @@
 // The survey that's open, what follows from it, and every way to change it.
+import router
 import storage
 import extra/undo { History }
 import ./rules/brushes { Stroke }
@@ -26,8 +27,15 @@ pub live curves = runs_of(@survey.ties, tie => tie.is_curve)
 pub live is_unreadable =
   @saved.is_unreadable or (@saved.found is none and @saved_earlier.is_unreadable)
 
+pub live is_unsaved = @saved.has_failed
 pub live can_undo = @history.can_undo()
 pub live can_redo = @history.can_redo()
+
+task guard_unsaved_work {
+  run while @is_unsaved
+
+  await router.ask_before_leaving("This survey isn't saved in the browser. Leave anyway?")
+}
 
 fn painted(before: Survey, drawn: Stroke) -> Survey {
   Survey { ..before, ties: drawn.applied_to(before.ties) }
