@@ -145,3 +145,17 @@ test "after any edit, there's a warning and a question just while it's unsaved" 
   tab.reload()
   expect tab.browser_messages().is_empty() == is_saved_later
 }
+
+// As a tab that's asleep would, this one doesn't hear of the save.
+fn save_elsewhere(tab: BrowserTab) {
+  other = Survey { name: "", ties: sketch(".....FFF") }
+  tab.store(:unsent, "survey", json.encode(other), is_heard: false)
+}
+
+test "a tab that missed another's save paints on top of it" {
+  tab = open_track(sketch("........"))
+  save_elsewhere(tab)
+  tab.press("f")
+  tab.reload()
+  expect drawn(tab, "failed") == [1, 6, 7, 8]
+}
