@@ -159,3 +159,13 @@ test "a tab that missed another's save paints on top of it" {
   tab.reload()
   expect drawn(tab, "failed") == [1, 6, 7, 8]
 }
+
+test "no edit erases a save that its tab missed, and nor does undoing it" {
+  set_time_limit(120s)
+  tab = open_edited_track()
+  save_elsewhere(tab)
+  make(tab, each(Edit.all))
+  for _ in 0..3 { tab.press_in(css("#strip"), "ctrl+z") }
+  tab.reload()
+  expect drawn(tab, "failed") == [6, 7, 8]
+}
