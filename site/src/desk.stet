@@ -44,7 +44,7 @@ fn painted(before: Survey, drawn: Stroke) -> Survey {
 // Saves a change as a step that can be undone, unless it changes nothing.
 pub fn change(make_change: fn(edit Survey)) {
   @stroke = none
-  var changed = copy @saved.value
+  var changed = latest()
   @history.change(edit changed, make_change)
   @saved.set(changed)
 }
@@ -64,14 +64,20 @@ pub fn cancel_stroke() { @stroke = none }
 // In the middle of a stroke, it's that stroke that's taken back.
 pub fn undo() {
   if @stroke is not none { return cancel_stroke() }
-  var earlier = copy @saved.value
+  var earlier = latest()
   if @history.undo(edit earlier) { @saved.set(earlier) }
 }
 
 pub fn redo() {
   @stroke = none
-  var later = copy @saved.value
+  var later = latest()
   if @history.redo(edit later) { @saved.set(later) }
+}
+
+// This tab may not have heard of another's save yet, and mustn't write over it.
+fn latest() -> Survey {
+  @saved.read_again()
+  @saved.value
 }
 
 // Once another tab has changed the survey, an Undo here would erase its work.
