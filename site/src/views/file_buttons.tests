@@ -1,8 +1,14 @@
-import test_tabs { css }
+import test_tabs { BrowserTab, css }
 import ../pages { drawn, enter, open_track, paint }
 import ../rules/sketch { sketch }
 
 with test_tabs
+
+fn choose_file(tab: BrowserTab, text: Str) {
+  tab.add_file("other.json", "application/json", text.bytes)
+  tab.type(css("input[type=file]"), "other.json")
+  test_tabs.wait(1s)
+}
 
 test "a saved file brings back the ties and the limits" {
   tab = open_track(sketch("..F.w", joints: "j"))
@@ -20,11 +26,17 @@ test "a saved file brings back the ties and the limits" {
   expect tab.value("Ties in a stretch") == "6"
 }
 
+test "choosing a file doesn't by itself throw away the survey that's open" {
+  tab = open_track(sketch("..F.."))
+  choose_file(tab, `{"name":"Last year","ties":[{}]}`)
+  tab.reload()
+  expect drawn(tab, "failed") == [3]
+}
+
 test "a file that isn't a survey is refused" {
   text = each("hello", "\{}", `{"name":"","ties":[]}`, `{"name":"","ties":[{}],"bundle_size":0}`)
   tab = open_track(sketch("..F.."))
-  tab.add_file("other.json", "application/json", text.bytes)
-  tab.type(css("input[type=file]"), "other.json")
+  choose_file(tab, text)
   expect test_tabs.becomes_true(2s, () => tab.is_visible(css(".toast[data-kind=error]")))
   expect drawn(tab, "failed") == [3] and tab.is_disabled("Undo")
 }
