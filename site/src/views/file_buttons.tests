@@ -33,6 +33,19 @@ test "choosing a file doesn't by itself throw away the survey that's open" {
   expect drawn(tab, "failed") == [3]
 }
 
+test "each way to replace the survey warns first, and can be called off" {
+  tab = open_track(sketch("..F.."))
+  if each(true, false) {
+    tab.click("New survey")
+  } else {
+    choose_file(tab, `{"name":"","ties":[{}]}`)
+  }
+
+  expect tab.count(css("dialog"), showing: "save that to a file first") == 1
+  if each(true, false) { tab.click("Cancel") } else { tab.press("escape") }
+  expect drawn(tab, "failed") == [3] and tab.is_disabled("Undo")
+}
+
 test "a file that isn't a survey is refused" {
   text = each("hello", "\{}", `{"name":"","ties":[]}`, `{"name":"","ties":[{}],"bundle_size":0}`)
   tab = open_track(sketch("..F.."))
