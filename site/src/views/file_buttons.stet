@@ -4,6 +4,7 @@ import csv
 import icons { Icon }
 import json
 import uploads
+import widgets/dialog
 import widgets/menus
 import widgets/toasts
 import ../desk
@@ -14,12 +15,15 @@ import ../screen
 // The longest survey takes under a tenth of this.
 const most_bytes = 10_000_000
 
+// This is a file's name and its survey, until the inspector says whether to open it.
+var offered: (Text, Survey)? = none
+
 action open_file(file: File) {
   restart if running
 
   text = if Files.size(file) <= most_bytes { await Files.read_text(file) } else { none }
   if text is some(contents) and json.try_decode<Survey>(contents) is some(opened) {
-    screen.start_on(opened)
+    @offered = (Files.name(file), opened)
   } else {
     toasts.show("That file isn't a survey from this page. Nothing was changed.", kind: :error)
   }
@@ -68,4 +72,24 @@ pub view FileButtons() {
       "Marking list, for a spreadsheet"
     </menus.MenuItem>
   </menus.Menu>
+}
+
+pub view ConfirmOpen() {
+  fn accept(opened: Survey) {
+    screen.start_on(opened)
+    @offered = none
+  }
+
+  if @offered is some((name, opened)) {
+    <dialog.AlertDialog aria-label="Open a survey" on.close={@offered = none}>
+      <h2>"Open {name}?"</h2>
+      <p>
+        "This replaces the survey that's open, with its limits, so save that to a file first if you'll need it again."
+      </p>
+      <footer>
+        <button on.click={@offered = none}>"Cancel"</button>
+        <button class="primary" on.click={accept(opened)}>"Replace it"</button>
+      </footer>
+    </dialog.AlertDialog>
+  }
 }

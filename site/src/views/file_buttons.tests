@@ -21,7 +21,9 @@ test "a saved file brings back the ties and the limits" {
   enter(tab, "Ties in a stretch", "9")
   tab.add_file(file.name, "application/json", file.body)
   tab.type(css("input[type=file]"), file.name)
-  expect test_tabs.becomes_true(5s, () => drawn(tab, "failed") == [3])
+  expect test_tabs.becomes_true(5s, () => tab.is_visible("Open Test spur.json?"))
+  tab.click("Replace it")
+  expect drawn(tab, "failed") == [3]
   expect drawn(tab, "worn") == [5] and drawn(tab, "joint") == [1]
   expect tab.value("Ties in a stretch") == "6"
 }

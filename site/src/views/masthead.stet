@@ -1,6 +1,6 @@
 import icons { Icon }
 import ../desk
-import ./file_buttons { FileButtons }
+import ./file_buttons { ConfirmOpen, FileButtons }
 import ./new_survey { NewSurvey }
 
 pub view Masthead() {
@@ -22,5 +22,6 @@ pub view Masthead() {
       <Icon name={icons.printer}/><span class="wide-only">"Print list"</span>
     </button>
   </header>
+  <ConfirmOpen/>
   if @is_starting { <NewSurvey on.close={@is_starting = false}/> }
 }
