@@ -49,7 +49,14 @@ test "each way to replace the survey warns first, and can be called off" {
 }
 
 test "a file that isn't a survey is refused" {
-  text = each("hello", "\{}", `{"name":"","ties":[]}`, `{"name":"","ties":[{}],"bundle_size":0}`)
+  text = each(
+    "hello",
+    "\{}",
+    `{"name":"","ties":[]}`,
+    `{"name":"","ties":[{}],"bundle_size":0}`,
+    `{"name":"","ties":[{"Condition":"failed"}]}`,
+    `{"name":"","ties":[{}],"limit":{"stretch":9}}`,
+  )
   tab = open_track(sketch("..F.."))
   choose_file(tab, text)
   expect test_tabs.becomes_true(2s, () => tab.is_visible(css(".toast[data-kind=error]")))
