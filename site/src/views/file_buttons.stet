@@ -22,11 +22,16 @@ action open_file(file: File) {
   restart if running
 
   text = if Files.size(file) <= most_bytes { await Files.read_text(file) } else { none }
-  if text is some(contents) and json.try_decode<Survey>(contents) is some(opened) {
+  if text is some(contents) and survey_in(contents) is some(opened) {
     @offered = (Files.name(file), opened)
   } else {
     toasts.show("That file isn't a survey from this page. Nothing was changed.", kind: :error)
   }
+}
+
+// A misspelled field would otherwise be skipped, and leave a failed tie as sound.
+fn survey_in(text: Str) -> Survey? {
+  json.decode_strict<Survey>(text) catch _ { none }
 }
 
 fn download(text: Str, extension: Str) {
