@@ -21,6 +21,12 @@ test "a notebook is typed in, tie after tie" {
   expect drawn(tab, "worn") == [1, 9]
 }
 
+test "a wrong letter is undone, and the right one lands on its tie" {
+  tab = open_track(sketch("......"))
+  for key in ["f", "s", each("s", "w"), "ctrl+z", "f"] { tab.press(key) }
+  expect drawn(tab, "failed") == [1, 3] and drawn(tab, "worn") == []
+}
+
 test "the cursor stops at both ends" {
   tab = open_track(sketch("..."))
   for key in ["left", "up", "f", "down", "right", "w"] { tab.press(key) }
