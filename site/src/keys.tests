@@ -1,6 +1,9 @@
+import json
+import random
 import test_tabs { css }
 import ./pages { drawn, open_track, point_at_tie, ties_under }
 import ./rules/sketch { sketch }
+import ./rules/survey { Survey }
 
 with test_tabs
 
@@ -25,6 +28,29 @@ test "a wrong letter is undone, and the right one lands on its tie" {
   tab = open_track(sketch("......"))
   for key in ["f", "s", each("s", "w"), "ctrl+z", "f"] { tab.press(key) }
   expect drawn(tab, "failed") == [1, 3] and drawn(tab, "worn") == []
+}
+
+test "after each key, the track reads as the same keys would in a line of text" {
+  set_time_limit(120s)
+  var rng = random.new(each(1..=3)), line = List<Text>(), undone = List<Text>()
+  length = 60
+  tab = open_track(sketch(".".repeat(length)))
+  choices = ["s", "s", "w", "f", "f", "ctrl+z", "ctrl+z", "ctrl+shift+z"]
+  for _ in 0..50 {
+    key = choices[rng.below(choices.size)]
+    tab.press(key)
+    match key {
+      "ctrl+z" => if line.pop() is some(letter) { undone.push(letter) }
+      "ctrl+shift+z" => if undone.pop() is some(letter) { line.push(letter) }
+      else => {
+        line.push(key.replace("f", "F"))
+        undone.clear()
+      }
+    }
+
+    saved = tab.stored(:unsent, "survey") else tab.stored(:local, "survey") else ""
+    expect json.decode<Survey>(saved).ties == sketch(line.join("").pad_end(length))
+  }
 }
 
 test "the cursor stops at both ends" {
