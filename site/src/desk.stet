@@ -2,11 +2,14 @@
 import router
 import storage
 import extra/undo { History }
-import ./rules/brushes { Stroke }
+import ./rules/brushes { Brush, Stroke }
 import ./rules/report { report_for }
 import ./rules/sample { sample_survey }
 import ./rules/survey { Survey }
 import ./rules/track { runs_of }
+
+// Undo brings back the cursor too, so that typing goes on from the right tie.
+data Work { survey: Survey, place: Size }
 
 // Of the browser's areas, only `:unsent` outlasts a crash. Until something is saved there, the page
 // opens on what an earlier version of it saved.
@@ -15,7 +18,8 @@ live saved_earlier = storage.slot("survey", sample_survey())
 live saved =
   storage.slot("survey", @saved_earlier.value, area: :unsent, on.outside_change: forget_edits())
 
-var history = History<Survey>.new(max_steps: 200)
+var history = History<Work>.new(max_steps: 200)
+var place: Size = 0
 
 // A stroke is shown while it's being drawn, and saved as one step when it ends.
 pub var stroke: Stroke? = none
@@ -31,6 +35,9 @@ pub live is_unsaved = @saved.has_failed
 pub live can_undo = @history.can_undo()
 pub live can_redo = @history.can_redo()
 
+// The tie that the keys act on. It stays on the track even if that gets shorter.
+pub live cursor: Size = min(@place, @survey.ties.size - 1)
+
 task guard_unsaved_work {
   run while @is_unsaved
 
@@ -42,14 +49,25 @@ fn painted(before: Survey, drawn: Stroke) -> Survey {
 }
 
 // Saves a change as a step that can be undone, unless it changes nothing.
-pub fn change(make_change: fn(edit Survey)) {
+fn take_step(make_change: fn(edit Work)) {
   @stroke = none
   var changed = latest()
   @history.change(edit changed, make_change)
-  @saved.set(changed)
+  keep(changed)
 }
 
-pub fn paint(drawn: Stroke) { change(it => it = painted(it, drawn)) }
+pub fn change(make_change: fn(edit Survey)) { take_step(it => make_change(edit it.survey)) }
+
+pub fn put_cursor(at: Int) { @place = at.clamp(0, @survey.ties.size - 1) }
+
+// The cursor steps on, except at a joint, since that tie's condition comes next.
+pub fn paint_at_cursor(brush: Brush) {
+  at = @cursor
+  take_step(it => {
+    it.survey = painted(it.survey, Stroke { brush, began: at, ended: at })
+    if brush != :joint { it.place = min(at + 1, it.survey.ties.size - 1) }
+  })
+}
 
 pub fn begin_stroke(drawn: Stroke) { @stroke = drawn }
 
@@ -57,7 +75,10 @@ pub fn extend_stroke(to: Size) {
   if @stroke is some(stroke) and stroke.ended != to { @stroke = Stroke { ..stroke, ended: to } }
 }
 
-pub fn finish_stroke() { paint(@stroke else return) }
+pub fn finish_stroke() {
+  drawn = @stroke else return
+  change(it => it = painted(it, drawn))
+}
 
 pub fn cancel_stroke() { @stroke = none }
 
@@ -65,19 +86,24 @@ pub fn cancel_stroke() { @stroke = none }
 pub fn undo() {
   if @stroke is not none { return cancel_stroke() }
   var earlier = latest()
-  if @history.undo(edit earlier) { @saved.set(earlier) }
+  if @history.undo(edit earlier) { keep(earlier) }
 }
 
 pub fn redo() {
   @stroke = none
   var later = latest()
-  if @history.redo(edit later) { @saved.set(later) }
+  if @history.redo(edit later) { keep(later) }
 }
 
 // This tab may not have heard of another's save yet, and mustn't write over it.
-fn latest() -> Survey {
+fn latest() -> Work {
   @saved.read_again()
-  @saved.value
+  Work { survey: @saved.value, place: @place }
+}
+
+fn keep(work: Work) {
+  @saved.set(work.survey)
+  @place = work.place
 }
 
 // Once another tab has changed the survey, an Undo here would erase its work.

@@ -2,7 +2,7 @@
 import widgets/dialog
 import widgets/shortcuts { Command }
 import ./desk
-import ./rules/brushes { Brush, Stroke }
+import ./rules/brushes { Brush }
 import ./screen
 
 pub type Action =
@@ -60,23 +60,22 @@ pub fn run(action: Action) {
     :change_row(rows) => screen.move_cursor(rows * screen.row_length)
     :next_breach => show_next_breach()
     :cancel => desk.cancel_stroke()
-    :undo => desk.undo()
-    :redo => desk.redo()
+    :undo => screen.follow_cursor(() => desk.undo())
+    :redo => screen.follow_cursor(() => desk.redo())
     :help => @shows_help = true
   }
 }
 
-// The cursor stays at a joint, since that tie's condition comes next.
 fn paint_at_cursor(brush: Brush) {
   screen.show_after(false)
-  desk.paint(Stroke { brush, began: screen.cursor, ended: screen.cursor })
-  screen.move_cursor(if brush == :joint { 0 } else { 1 })
+  desk.paint_at_cursor(brush)
+  screen.reveal_cursor()
 }
 
 // After the last breach comes the first.
 fn show_next_breach() {
   first = screen.highlights.first() else return
-  next = screen.highlights.first_where(finding => finding.from > screen.cursor) else first
+  next = screen.highlights.first_where(finding => finding.from > desk.cursor) else first
   screen.show_tie(next.from)
 }
 

@@ -115,3 +115,12 @@ test "the track scrolls to keep the cursor in sight" {
   (strip, cursor) = (tab.bounding_box(css("#strip")), tab.bounding_box(css(".cursor")))
   expect strip.y < cursor.y and cursor.y + cursor.height < strip.y + strip.height
 }
+
+test "Undo scrolls back to the tie that it changes" {
+  tab = open_track(sketch(".".repeat(1000)))
+  tab.press("f")
+  for _ in 0..15 { tab.press("down") }
+  tab.click("Undo")
+  expect ties_under(tab, ".cursor") == (1, 1)
+  expect tab.bounding_box(css(".cursor")).overlaps(tab.bounding_box(css("#strip")))
+}

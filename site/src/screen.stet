@@ -30,11 +30,6 @@ pub var brush: Brush? = :failed
 pub var first_in_view: Size = 0
 pub var jumps = 0
 
-var wanted_cursor: Size = 0
-
-// The tie that the keys act on. It stays on the track even if that gets shorter.
-pub live cursor: Size = min(@wanted_cursor, desk.survey.ties.size - 1)
-
 pub live highlights = if @shows_after { desk.report.unmet } else { desk.report.findings }
 
 task follow_window {
@@ -48,11 +43,18 @@ pub fn choose_brush(chosen: Brush?) { @brush = chosen }
 
 pub fn show_after(is_after: Bool) { @shows_after = is_after }
 
-pub fn put_cursor(at: Int) { @wanted_cursor = at.clamp(0, desk.survey.ties.size - 1) }
+pub fn reveal_cursor() { Window.reveal_row("strip", "{desk.cursor / @row_length}") }
 
 pub fn move_cursor(ties: Int) {
-  put_cursor(@cursor + ties)
-  Window.reveal_row("strip", "{@cursor / @row_length}")
+  desk.put_cursor(desk.cursor + ties)
+  reveal_cursor()
+}
+
+// The track stays where it's been scrolled to, unless the step moves the cursor.
+pub fn follow_cursor(take_step: fn()) {
+  before = desk.cursor
+  take_step()
+  if desk.cursor != before { reveal_cursor() }
 }
 
 pub fn choose_tab(chosen: Tab) {
@@ -64,8 +66,8 @@ pub fn note_scroll(first: Size) { @first_in_view = first }
 
 pub fn show_tie(at: Int) {
   choose_tab(:track)
-  put_cursor(at)
-  @first_in_view = @cursor
+  desk.put_cursor(at)
+  @first_in_view = desk.cursor
   @jumps += 1
   Window.focus("strip")
 }

@@ -8,7 +8,7 @@ import ../screen
 
 pub view Caption() {
   <div class="caption">
-    <p role="status">{describe_tie(desk.survey, desk.report, screen.cursor)}</p>
+    <p role="status">{describe_tie(desk.survey, desk.report, desk.cursor)}</p>
     <p class="muted">
       "Click or drag to paint, or type " <kbd>"S"</kbd> " " <kbd>"W"</kbd> " " <kbd>"F"</kbd> ". "
       <button class="link" on.click={keys.run(:help)}>"All keys"</button>

@@ -39,19 +39,19 @@ view Rows(row_length: RowLength) {
   fn press(event: PointerEvent) {
     at = tie_under(event, row_length)
     if event.button != 0 or desk.stroke is not none or at >= desk.survey.ties.size { return }
-    screen.put_cursor(at)
+    desk.put_cursor(at)
     brush = screen.brush else return
     @painter = event.id
 
     // Paint records what was found, and wouldn't show on a tie that's drawn as new.
     screen.show_after(false)
-    desk.begin_stroke(Stroke { brush, began: screen.cursor, ended: screen.cursor })
+    desk.begin_stroke(Stroke { brush, began: desk.cursor, ended: desk.cursor })
   }
 
   fn drag(event: PointerEvent) {
     if desk.stroke is none or event.id != @painter { return }
-    screen.put_cursor(tie_under(event, row_length))
-    desk.extend_stroke(screen.cursor)
+    desk.put_cursor(tie_under(event, row_length))
+    desk.extend_stroke(desk.cursor)
   }
 
   <div

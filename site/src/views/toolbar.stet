@@ -1,5 +1,6 @@
 import icons { Icon }
 import ../desk
+import ../keys
 import ../rules/brushes { Brush }
 import ../screen
 
@@ -40,7 +41,7 @@ pub view Toolbar() {
       aria-label="Undo"
       data-tip="Undo"
       disabled={not desk.can_undo}
-      on.click={desk.undo()}
+      on.click={keys.run(:undo)}
     >
       <Icon name={icons.undo_2}/>
     </button>
@@ -49,7 +50,7 @@ pub view Toolbar() {
       aria-label="Redo"
       data-tip="Redo"
       disabled={not desk.can_redo}
-      on.click={desk.redo()}
+      on.click={keys.run(:redo)}
     >
       <Icon name={icons.redo_2}/>
     </button>

@@ -32,11 +32,11 @@ pub view TrackRow(start: Size, length: RowLength) {
       piece = piece_of(finding.from, finding.to, start, length) else continue
       <Band piece={piece} class="stuck"><span>"Can't be met"</span></Band>
     }
-    if start <= screen.cursor < @end {
+    if start <= desk.cursor < @end {
       <div
         class="cursor"
-        style.--from={screen.cursor - start}
-        style.--to={screen.cursor - start + 1}
+        style.--from={desk.cursor - start}
+        style.--to={desk.cursor - start + 1}
       ></div>
     }
     for index, drop in desk.report.drops key index {
