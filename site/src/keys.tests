@@ -30,6 +30,16 @@ test "a wrong letter is undone, and the right one lands on its tie" {
   expect drawn(tab, "failed") == [1, 3] and drawn(tab, "worn") == []
 }
 
+test "letters past the last tie are refused, and typing goes on once the track is longer" {
+  tab = open_track(sketch("..."))
+  for key in ["s", "s", "w", "left", "f", "s", "right", "w"] { tab.press(key) }
+  expect drawn(tab, "failed") == [3] and drawn(tab, "worn") == []
+  expect tab.count(css(".toast"), showing: "The track ends at tie 3") == 1
+  pages.enter(tab, "Number of ties", "5")
+  tab.press_in(css("#strip"), "w")
+  expect drawn(tab, "failed") == [3] and drawn(tab, "worn") == [4]
+}
+
 test "after each key, the track reads as the same keys would in a line of text" {
   set_time_limit(120s)
   var rng = random.new(each(1..=3)), line = List<Text>(), undone = List<Text>()
