@@ -42,8 +42,8 @@ test "letters past the last tie are refused, and typing goes on once the track i
 
 test "after each key, the track reads as the same keys would in a line of text" {
   set_time_limit(120s)
-  var rng = random.new(each(1..=3)), line = List<Text>(), undone = List<Text>()
-  length = 60
+  (seed, length) = each((1, 60), (2, 60), (3, 60), (4, 6), (5, 1))
+  var rng = random.new(seed), line = List<Text>(), undone = List<Text>()
   tab = open_track(sketch(".".repeat(length)))
   choices = ["s", "s", "w", "f", "f", "ctrl+z", "ctrl+z", "ctrl+shift+z"]
   for _ in 0..50 {
@@ -52,7 +52,7 @@ test "after each key, the track reads as the same keys would in a line of text" 
     match key {
       "ctrl+z" => if line.pop() is some(letter) { undone.push(letter) }
       "ctrl+shift+z" => if undone.pop() is some(letter) { line.push(letter) }
-      else => {
+      else => if line.size < length {
         line.push(key.replace("f", "F"))
         undone.clear()
       }
