@@ -38,6 +38,9 @@ pub live can_redo = @history.can_redo()
 // The tie that the keys act on. It stays on the track even if that gets shorter.
 pub live cursor: Size = min(@place, @survey.ties.size - 1)
 
+// Once the last tie has been typed, the cursor is still drawn on it, but has stepped off the track.
+pub live is_past_end = @place == @survey.ties.size
+
 task guard_unsaved_work {
   run while @is_unsaved
 
@@ -60,12 +63,17 @@ pub fn change(make_change: fn(edit Survey)) { take_step(it => make_change(edit i
 
 pub fn put_cursor(at: Int) { @place = at.clamp(0, @survey.ties.size - 1) }
 
+pub fn move_cursor(ties: Int) {
+  if not @is_past_end { return put_cursor(@cursor + ties) }
+  if ties < 0 { put_cursor(@place + ties) }
+}
+
 // The cursor steps on, except at a joint, since that tie's condition comes next.
 pub fn paint_at_cursor(brush: Brush) {
   at = @cursor
   take_step(it => {
     it.survey = painted(it.survey, Stroke { brush, began: at, ended: at })
-    if brush != :joint { it.place = min(at + 1, it.survey.ties.size - 1) }
+    if brush != :joint { it.place = at + 1 }
   })
 }
 

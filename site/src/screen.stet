@@ -46,7 +46,7 @@ pub fn show_after(is_after: Bool) { @shows_after = is_after }
 pub fn reveal_cursor() { Window.reveal_row("strip", "{desk.cursor / @row_length}") }
 
 pub fn move_cursor(ties: Int) {
-  desk.put_cursor(desk.cursor + ties)
+  desk.move_cursor(ties)
   reveal_cursor()
 }
 
