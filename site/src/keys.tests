@@ -30,6 +30,13 @@ test "a wrong letter is undone, and the right one lands on its tie" {
   expect drawn(tab, "failed") == [1, 3] and drawn(tab, "worn") == []
 }
 
+test "a capital letter paints as a small one does" {
+  tab = open_track(sketch("......"))
+  for letter in ["w", "s", "j", "f", "l", "c"] { tab.press("shift+{letter}") }
+  expect drawn(tab, "worn") == [1] and drawn(tab, "failed") == [3] and drawn(tab, "joint") == [3]
+  expect drawn(tab, "locked") == [4] and ties_under(tab, ".band.curve") == (5, 5)
+}
+
 test "letters past the last tie are refused, and typing goes on once the track is longer" {
   tab = open_track(sketch("..."))
   for key in ["s", "s", "w", "left", "f", "s", "right", "w"] { tab.press(key) }
