@@ -52,7 +52,7 @@ test "after each key, the track reads as the same keys would in a line of text" 
   (seed, length) = each((1, 60), (2, 60), (3, 60), (4, 6), (5, 1))
   var rng = random.new(seed), line = List<Text>(), undone = List<Text>()
   tab = open_track(sketch(".".repeat(length)))
-  choices = ["s", "s", "w", "f", "f", "ctrl+z", "ctrl+z", "ctrl+shift+z"]
+  choices = ["s", "shift+s", "w", "f", "shift+f", "ctrl+z", "ctrl+z", "ctrl+shift+z"]
   for _ in 0..50 {
     key = choices[rng.below(choices.size)]
     tab.press(key)
@@ -60,7 +60,7 @@ test "after each key, the track reads as the same keys would in a line of text" 
       "ctrl+z" => if line.pop() is some(letter) { undone.push(letter) }
       "ctrl+shift+z" => if undone.pop() is some(letter) { line.push(letter) }
       else => if line.size < length {
-        line.push(key.replace("f", "F"))
+        line.push(key.replace("shift+", "").replace("f", "F"))
         undone.clear()
       }
     }
