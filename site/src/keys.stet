@@ -36,6 +36,11 @@ const track_commands: List<Command<Action>> = [
   Command { id: :next_breach, label: "Next breach", keys: "n" },
 ]
 
+// A letter paints with Shift held too. The help leaves these out.
+const capitals = track_commands
+  .filter(it => it.id is :paint(_))
+  .map(it => Command<Action> { ..it, keys: "shift+{it.keys}" })
+
 const cancel_command = Command<Action> { id: :cancel, label: "Cancel a drag", keys: "escape" }
 const all_commands = track_commands + [cancel_command] + page_commands
 
@@ -44,7 +49,7 @@ var shows_help = false
 
 pub fn press(event: KeyEvent) {
   var commands = copy page_commands
-  if screen.tab == :track { commands.extend(track_commands) }
+  if screen.tab == :track { commands.extend(track_commands + capitals) }
   if desk.stroke is not none { commands.push(cancel_command) }
   if @listener.press(event, commands) is some(action) { run(action) }
 }
