@@ -55,6 +55,28 @@ test "an entry that isn't a count changes nothing" {
   }
 }
 
+test "a number that's too large is refused with the largest that would do" {
+  tab = open_track(sketch("........"))
+  for (field, largest) in [
+    ("Straight: most failed in a row", "200"),
+    ("Curve: least sound in a stretch", "200"),
+    ("Ties in a stretch", "200"),
+    ("Ties each side of a joint", "200"),
+    ("Ties in a bundle", "200"),
+    ("Longest carry, feet", "5280"),
+    ("Tie spacing, inches", "60"),
+    ("Number of ties", "10,000"),
+  ] {
+    before = tab.value(field)
+    enter(tab, field, "99999")
+    expect tab.screen()
+      .lines()
+      .any(it => it.starts_with("{field}: ") and it.contains(" {largest}."))
+    tab.press("tab")
+    expect tab.value(field) == before and tab.is_disabled("Undo")
+  }
+}
+
 test "limits that look like slips are pointed out" {
   tab = open_track(sketch("........"))
   enter(tab, "Curve: least sound in a stretch", "6")
