@@ -51,8 +51,6 @@ pub fn blank_track(
   ties
 }
 
-pub fn Survey.length(self) -> TrackLength { @ties.size }
-
 // Ties are added or taken away at the far end.
 pub fn Survey.resize(edit self, length: TrackLength) {
   claim @ties.size == length

@@ -37,6 +37,7 @@ pub view Settings() {
         <input
           type="number"
           min="1"
+          max="200"
           value={@limits.stretch}
           on.change={desk.change(it => it.limits.stretch = value)}
         />
@@ -46,6 +47,7 @@ pub view Settings() {
         <input
           type="number"
           min="0"
+          max="200"
           value={@limits.joint_reach}
           on.change={desk.change(it => it.limits.joint_reach = value)}
         />
@@ -83,7 +85,14 @@ view StandardFields(title: Str, standard: Standard, on.change: Standard) {
 }
 
 view CountField(label: Str, count: TieCount, on.change: TieCount) {
-  <input type="number" min="0" aria-label={label} value={count} on.change={on.change(value)}/>
+  <input
+    type="number"
+    min="0"
+    max="200"
+    aria-label={label}
+    value={count}
+    on.change={on.change(value)}
+  />
 }
 
 view Delivery() {
@@ -94,6 +103,7 @@ view Delivery() {
       <input
         type="number"
         min="1"
+        max="200"
         value={desk.survey.bundle_size}
         on.change={desk.change(it => it.bundle_size = value)}
       />
@@ -103,6 +113,7 @@ view Delivery() {
       <input
         type="number"
         min="0"
+        max="5280"
         value={desk.survey.longest_carry}
         on.change={desk.change(it => it.longest_carry = value)}
       />
@@ -111,7 +122,10 @@ view Delivery() {
 }
 
 view Measurements() {
-  fn resize(length: TrackLength) {
+  // The range is checked here, since a number field's arrows would take ties off the track.
+  fn resize(entered: Int) {
+    length = TrackLength.of(entered)
+      else return toasts.show("Number of ties: Enter from 1 to 10,000.", kind: :error)
     lost = desk.survey.ties.size - length
     desk.change(it => it.resize(length))
     if lost > 0 {
@@ -123,12 +137,15 @@ view Measurements() {
     <h2>"This track"</h2>
     <label>
       "Number of ties"
-      <input inputmode="numeric" value={desk.survey.length()} on.change={resize(value)}/>
+      <input inputmode="numeric" value={Int(desk.survey.ties.size)} on.change={resize(value)}/>
     </label>
     <label>
       "Tie spacing, inches"
       <input
-        inputmode="decimal"
+        type="number"
+        min="10"
+        max="60"
+        step="0.01"
         value={desk.survey.spacing}
         on.change={desk.change(it => it.spacing = value)}
       />
