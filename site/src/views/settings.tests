@@ -77,6 +77,22 @@ test "a number that's too large is refused with the largest that would do" {
   }
 }
 
+test "a typed limit is in force once the track is painted, by a mouse, a tap or a slide" {
+  tab = open_track(sketch("........"))
+  tab.type("Straight: most failed in a row", "0")
+  (is_touch, last) = each((false, 3), (true, 2), (true, 3))
+  if is_touch {
+    ((x, y), (last_x, _)) = (pages.place_of(tab, 2), pages.place_of(tab, last))
+    tab.finger_down(css(".rows"), x, y)
+    tab.finger_move(css(".rows"), last_x, y)
+    tab.finger_up()
+  } else {
+    pages.paint(tab, "Failed", 2, last)
+  }
+
+  expect drawn(tab, "picked") == List.filled_by(last - 1, index => index + 2)
+}
+
 test "limits that look like slips are pointed out" {
   tab = open_track(sketch("........"))
   enter(tab, "Curve: least sound in a stretch", "6")
