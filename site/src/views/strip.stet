@@ -1,4 +1,5 @@
 // The whole track, wrapped into rows that fit the window.
+import browser
 import ../desk
 import ../rules/brushes { Stroke }
 import ../rules/rows { RowLength }
@@ -54,12 +55,22 @@ view Rows(row_length: RowLength) {
     desk.extend_stroke(desk.cursor)
   }
 
+  fn release(event: PointerEvent) {
+    if event.id != @painter { return }
+    desk.finish_stroke()
+
+    // A sliding finger doesn't move the focus, and a typed limit counts once its field is left.
+    if document.get_element_by_id("strip")?.as<HTMLElement>() is some(strip) {
+      strip.focus(prevent_scroll: true)
+    }
+  }
+
   <div
     class="rows"
     style.--columns={row_length}
     on.pointerdown={press(event)}
     on.pointermove={drag(event)}
-    on.pointerup={if event.id == @painter { desk.finish_stroke() }}
+    on.pointerup={release(event)}
     on.pointercancel={desk.cancel_stroke()}
   >
     for row in 0..desk.survey.ties.size.ceil_div(row_length) row_height 108 {

@@ -62,3 +62,13 @@ test "ties and bundles are numbered from 1, as they are on the lists" {
   expect tab.texts(css(".track-row .drop")) == ["1", "2"]
   expect tab.texts(css("main .pin")) == ["1", "2"]
 }
+
+test "painting doesn't scroll a phone's page from under the finger" {
+  tab = open_track(sketch(".".repeat(900)), row_length: 20)
+  tab.resize(390, 640)
+  before = tab.bounding_box(css("#strip")).y
+  tab.finger_down(css("html"), 60.0, before + 55.0)
+  tab.finger_move(css("html"), 160.0, before + 55.0)
+  tab.finger_up()
+  expect tab.is_enabled("Undo") and tab.bounding_box(css("#strip")).y == before
+}
