@@ -99,6 +99,16 @@ test "Escape or Undo in the middle of a stroke takes back just that stroke" {
   }
 }
 
+test "no key of the track's disturbs a stroke that's being drawn" {
+  tab = open_track(sketch("......FFF..."))
+  point_at_tie(tab, 2)
+  tab.pointer_down()
+  point_at_tie(tab, 3)
+  for command in track_commands { tab.press(command.keys) }
+  tab.pointer_up()
+  expect drawn(tab, "failed") == [2, 3, 7, 8, 9] and drawn(tab, "worn") == []
+}
+
 test "keys don't paint from a field, or while the track is out of sight" {
   tab = open_track(sound_track)
   tab.press_in("Survey name", "f")
