@@ -49,8 +49,12 @@ var shows_help = false
 
 pub fn press(event: KeyEvent) {
   var commands = copy page_commands
-  if screen.tab == :track { commands.extend(track_commands + capitals) }
-  if desk.stroke is not none { commands.push(cancel_command) }
+  if desk.stroke is not none {
+    commands.push(cancel_command)
+  } else if screen.tab == :track {
+    commands.extend(track_commands + capitals)
+  }
+
   if @listener.press(event, commands) is some(action) { run(action) }
 }
 
