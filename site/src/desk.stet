@@ -51,7 +51,7 @@ fn painted(before: Survey, drawn: Stroke) -> Survey {
   Survey { ..before, ties: drawn.applied_to(before.ties) }
 }
 
-// Saves a change as a step that can be undone, unless it changes nothing.
+// Saves a change as a step that can be undone, unless it leaves the survey and the cursor alone.
 fn take_step(make_change: fn(edit Work)) {
   @stroke = none
   var changed = latest()

@@ -98,6 +98,7 @@ pub proof fn wastes_no_tie(survey: Survey, report: Report, rival: List<Bool>) {
     wording.finds_nothing_else(survey.ties, after, survey.limits, check)
   }
 
+  // So it's one of the rivals that a report's list is no longer than.
   prove does_the_job(rival, survey.ties, checks)
 }
 

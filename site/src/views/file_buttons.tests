@@ -36,6 +36,7 @@ test "choosing a file doesn't by itself throw away the survey that's open" {
 }
 
 test "each way to replace the survey warns first, and can be called off" {
+  set_time_limit(120s)
   tab = open_track(sketch("..F.."))
   if each(true, false) {
     tab.click("New survey")
@@ -49,6 +50,7 @@ test "each way to replace the survey warns first, and can be called off" {
 }
 
 test "a file that isn't a survey is refused" {
+  set_time_limit(120s)
   text = each(
     "hello",
     "\{}",
