@@ -16,12 +16,31 @@ been tried in Chromium. Its starting limits are examples, and aren't any railroa
 1. The page opens on a sample mile. **New survey** starts your own, of up to 10,000 ties.
 2. Pick a brush, and click or drag: **Sound**, **Worn**, **Failed**, **Curve**, **Joint**, or
    **Locked** for ties that can't be replaced, as under a crossing. To copy from a notebook, type
-   S, W or F for each tie. `?` lists the keys.
+   S, W or F for each tie. Undo takes back a letter and returns to its tie, and a letter past the
+   last tie is refused. `?` lists the keys.
 3. Enter your limits. Breaches are highlighted as you paint, and a blue dot marks each tie to
    replace. **After the work** shows the track as it will be.
 4. **Print list** prints the marks bundle by bundle, with the limits and anything that can't be met.
 
-The browser keeps one survey. **Save** and **Open** keep others as files.
+The browser keeps one survey, which all its tabs share, and the page warns if it can't. A typed name
+or number counts once you press Enter or leave its field. Undo goes back 200 steps, until the page is
+left or another tab makes a change. **Save** and **Open** keep other surveys as files. Open asks
+before it replaces the survey, and refuses a file that has a field it doesn't know.
+
+## Questions for the owner
+
+- **Should a tie that nobody has painted count as sound?** It does, so a survey that's half entered
+  can say "the list clears every limit". Ties added by **Number of ties** are sound too, and have no
+  joints until they're marked. The alternative is a fourth condition, "not yet seen".
+- **Should one worn tie end a failed row?** It does, so with a limit of three, six failed ties with a
+  worn one in the middle are no breach of it. The alternative is that only a sound tie ends a row.
+- **May the tie right under a joint stay failed?** It may, if enough of its neighbors are sound. The
+  alternative is a limit of its own.
+- **Should the spreadsheet name what can't be met, and where the bundles go?** It has only the marks,
+  so someone who's sent just that file sees neither. The printout has both.
+- **Should the page keep a survey that's been replaced, shortened or found unreadable?** It says so
+  at the time. After that, only Undo brings back the first two, and the page has no way to get at the
+  third, which is left in the browser's storage.
 
 ## How it reads the brief
 
@@ -48,7 +67,8 @@ about a report, and promises.stet joins the two and carries them on to the crew'
   finding, wherever it starts. Each weak joint has a finding on exactly its own ties.
 - **A finding is no wider than its breaches.** A row is one whole run of failed ties, and each tie
   of a stretch's finding is in a weak stretch. It has the limit and the sound ties of a real breach,
-  and no breach is worse than its finding says. On a curve, each value is the stricter one entered.
+  and no breach is worse than its finding says. On a curve, each value is the stricter one entered,
+  and a row that reaches a curve is never quoted a looser limit than the curve's.
 - **The list clears every limit, or the limit is named.** Every tie under a "Can't be met" is sound,
   locked or on the list. No sound or locked tie is ever listed.
 - **No shorter list does that.**
@@ -58,6 +78,7 @@ about a report, and promises.stet joins the two and carries them on to the crew'
   and so on the track. The tie numbers, feet and conditions on both lists are right.
 - **Editing changes only what it should.** A stroke paints every tie that it spans and no other, or
   for a joint just the last, and leaves their other marks alone. A new length keeps the ties that fit.
+  A new track is all sound, with a joint at the first one given and at each rail's length after it.
 - **Cutting a range to one row of the screen** covers just those of its ties that are in that row.
 
 The proofs stop at the values that the views are given, and at the stroke that they make. They don't
@@ -74,22 +95,24 @@ loaded is checked against its range.
 ## What's only tested
 
 - Of the shortest lists, the page picks one that takes out the most failed ties. That's compared
-  with every possible choice on small tracks. The search has a limit on its work, which a very long
-  track with hardly a sound tie can reach. The list is then as short, but may have more worn ties.
+  with every possible choice on small tracks. The search has a limit on its work, which miles of
+  track in unbroken breach can reach. The list is then as short, but may have more worn ties.
 - The drops use the fewest bundles, and then the least carrying, of any way to cut the list into
   runs of neighbors. That's compared with a slow search.
 - Breaches that overlap are merged into one finding. That, a finding's place and problem in words,
-  and the reasons beside each mark are compared with a slow model of the rules above.
-- The other wording, such as why a limit can't be met, and the range of marks beside a bundle.
+  the reasons beside each mark, and whether locked ties are all that's in the way of a limit are
+  compared with a slow model of the rules above.
+- The other wording, such as the range of marks beside a bundle.
 - All that's drawn, printed or exported, including the four figures at the top.
 - Laying the track out in rows, and finding the tie under the pointer. Breaches and strokes that
   span two rows are tried at each length of row: 20, 40, 50 and 80 ties.
-- The keys, undo, a new survey's joints, saving, files, and two tabs at once.
+- The keys, undo, the forms, saving, files, and two tabs at once. A test checks that the survey is in
+  the storage that outlasts a crash, but killing the browser has only been tried by hand.
 
 ## The code
 
-site/src/rules has no state or views. desk.stet holds the survey, screen.stet what's being looked at,
-keys.stet the keyboard, and views/ draws them.
+site/src/rules has no state or views. desk.stet holds the survey and the cursor, screen.stet what's
+being looked at, keys.stet the keyboard, and views/ draws them.
 
 The page uses Stet's look, icons, data table, tabs, dialog, menus, toasts, tooltips, shortcuts,
 uploads and undo. It leaves out extra/zoomable, since a drag paints and the track wraps to fit, and
