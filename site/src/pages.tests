@@ -73,3 +73,12 @@ pub fn enter(tab: BrowserTab, field: Str, text: Str) {
 
 // The breaches, the ties to replace, the bundles and the limits that can't be met.
 pub fn figures(tab: BrowserTab) -> Text { tab.texts(css("main .figure")).join(" ") }
+
+// Saves the spreadsheet, and returns its text.
+pub fn save_spreadsheet(tab: BrowserTab) -> Text {
+  tab.click("Save")
+  tab.click("Marking list, for a spreadsheet")
+  (tab.downloads().last() else panic("nothing was saved")).text()
+}
+
+pub fn spreadsheet_rows(tab: BrowserTab) -> List<Text> { save_spreadsheet(tab).lines()[1..].map(line => "{line}") }

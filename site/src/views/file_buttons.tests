@@ -1,5 +1,5 @@
 import test_tabs { BrowserTab, css }
-import ../pages { drawn, enter, open_track, paint }
+import ../pages { drawn, enter, open_track, paint, spreadsheet_rows }
 import ../rules/sketch { sketch }
 
 with test_tabs
@@ -73,4 +73,20 @@ test "the spreadsheet has the marking list, and typing in its menu paints nothin
   expect tab.is_disabled("Undo")
   expect tab.downloads()[0].text()
     == "Tie,Feet,Condition,Track,Part of,Bundle\r\n6,10,Failed,Straight,Failed in a row,1\r\n"
+}
+
+test "the spreadsheet names a limit that can't be met, though there's nothing to mark" {
+  tab = open_track(sketch("...FFFF...", locks: "   LLLL"))
+  expect spreadsheet_rows(tab) == [
+    `Can't be met,4,7,6,,,,,"4 failed in a row, limit 2. Only replacing locked ties would clear it."`,
+  ]
+}
+
+test "the spreadsheet has what can't be met, and then each drop with its marks" {
+  tab = open_track(sketch("...FFF......FFFF...", locks: "            LLLL"))
+  expect spreadsheet_rows(tab) == [
+    `Can't be met,13,16,24,,,,,"4 failed in a row, limit 2. Only replacing locked ties would clear it."`,
+    `Drop,6,,10,,,,1,"1 to use, 15 spare"`,
+    "Replace,6,,10,Failed,Straight,Failed in a row,1,",
+  ]
 }
