@@ -21,6 +21,7 @@ been tried in Chromium. Its starting limits are examples, and aren't any railroa
 3. Enter your limits. Breaches are highlighted as you paint, and a blue dot marks each tie to
    replace. **After the work** shows the track as it will be.
 4. **Print list** prints the marks bundle by bundle, with the limits and anything that can't be met.
+   **Save** offers the same as a spreadsheet: what can't be met, and then each drop with its marks.
 
 The browser keeps one survey, which all its tabs share, and the page warns if it can't. A typed name
 or number counts once you press Enter or leave its field. Undo goes back 200 steps, until the page is
@@ -36,8 +37,6 @@ before it replaces the survey, and refuses a file that has a field it doesn't kn
   worn one in the middle are no breach of it. The alternative is that only a sound tie ends a row.
 - **May the tie right under a joint stay failed?** It may, if enough of its neighbors are sound. The
   alternative is a limit of its own.
-- **Should the spreadsheet name what can't be met, and where the bundles go?** It has only the marks,
-  so someone who's sent just that file sees neither. The printout has both.
 - **Should the page keep a survey that's been replaced, shortened or found unreadable?** It says so
   at the time. After that, only Undo brings back the first two, and the page has no way to get at the
   third, which is left in the browser's storage.

@@ -62,15 +62,20 @@ fn in_spreadsheet(tab: BrowserTab) -> Account {
   account
 }
 
-// About two thirds of its ties are bad, and half are locked, so that some limits go unmet.
+// About two thirds of its ties are bad, and half are locked. A rotten crossing is put somewhere
+// on it, so that there's always a limit that can't be met.
 fn drawn_track(seed: Int) -> List<Tie> {
   var rng = random.new(seed)
-  List.filled_by(40, at => Tie {
+  var ties = List.filled_by(40, at => Tie {
     condition: Condition.all[rng.below(3)],
     is_curve: 25 <= at < 35,
     has_joint: rng.below(6) == 0,
     is_locked: rng.below(2) == 0,
   })
+
+  crossing = rng.below(38)
+  for at in crossing..crossing + 3 { ties[at] = Tie { condition: :failed, is_locked: true } }
+  ties
 }
 
 test "the screen, the printout and the spreadsheet name the same unmet limits, marks and drops" {

@@ -134,6 +134,9 @@ pub fn Finding.problem(self) -> Text {
   }
 }
 
+// What's said of a finding that can't be met.
+pub fn Finding.why_unmet(self) -> Text { "{@problem()}. {@obstacle()}" }
+
 // Why a finding is still there after the work.
 pub fn Finding.obstacle(self) -> Text {
   length = @strictest.to - @strictest.from

@@ -95,6 +95,8 @@ pub data Delivery {
 
 pub Delivery is Fields
 
+pub fn Delivery.usage(self) -> Text { "{@used} to use, {@spare} spare" }
+
 pub fn deliveries(survey: Survey, report: Report) -> List<Delivery> {
   claim result.size == report.drops.size
   claim every index, line in result {

@@ -9,7 +9,7 @@ pub view UnmetList() {
       <h2>"Can't be met"</h2>
       <ul>
         for index, finding in desk.report.unmet key index {
-          <Line finding={finding}>"{finding.problem()}. {finding.obstacle()}"</Line>
+          <Line finding={finding}>{finding.why_unmet()}</Line>
         }
       </ul>
     </section>

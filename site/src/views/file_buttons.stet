@@ -1,6 +1,5 @@
 // Surveys as files, and the marking list as a spreadsheet.
 import browser
-import csv
 import icons { Icon }
 import json
 import uploads
@@ -8,7 +7,7 @@ import widgets/dialog
 import widgets/menus
 import widgets/toasts
 import ../desk
-import ../rules/lists
+import ../rules/spreadsheet
 import ../rules/survey { Survey }
 import ../screen
 
@@ -39,23 +38,6 @@ fn download(text: Str, extension: Str) {
   Files.download(File([text], "{name}.{extension}"))
 }
 
-fn marks_as_csv() -> Text {
-  var writer = csv.Writer.for_people(',')
-  writer.write_row(["Tie", "Feet", "Condition", "Track", "Part of", "Bundle"])
-  for mark in lists.marks(desk.survey, desk.report) {
-    writer.write_row([
-      "{mark.tie}",
-      "{mark.feet}",
-      mark.condition,
-      mark.track,
-      mark.reasons,
-      "{mark.bundle}",
-    ])
-  }
-
-  writer.take_text()
-}
-
 pub view FileButtons() {
   <uploads.FileButton
     class="ghost"
@@ -73,7 +55,7 @@ pub view FileButtons() {
     <menus.MenuItem on.click={download(json.encode(desk.survey), "json")}>
       "Survey, to open later"
     </menus.MenuItem>
-    <menus.MenuItem on.click={download(marks_as_csv(), "csv")}>
+    <menus.MenuItem on.click={download(spreadsheet.as_csv(desk.survey, desk.report), "csv")}>
       "Marking list, for a spreadsheet"
     </menus.MenuItem>
   </menus.Menu>

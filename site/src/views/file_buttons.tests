@@ -72,7 +72,9 @@ test "the spreadsheet has the marking list, and typing in its menu paints nothin
   tab.click("Marking list, for a spreadsheet")
   expect tab.is_disabled("Undo")
   expect tab.downloads()[0].text()
-    == "Tie,Feet,Condition,Track,Part of,Bundle\r\n6,10,Failed,Straight,Failed in a row,1\r\n"
+    == "Item,Tie,To tie,Feet,Condition,Track,Part of,Bundle,Note\r\n"
+      + "Drop,6,,10,,,,1,\"1 to use, 15 spare\"\r\n"
+      + "Replace,6,,10,Failed,Straight,Failed in a row,1,\r\n"
 }
 
 test "the spreadsheet names a limit that can't be met, though there's nothing to mark" {
@@ -89,4 +91,11 @@ test "the spreadsheet has what can't be met, and then each drop with its marks" 
     `Drop,6,,10,,,,1,"1 to use, 15 spare"`,
     "Replace,6,,10,Failed,Straight,Failed in a row,1,",
   ]
+}
+
+test "the sample's spreadsheet has the whole job" {
+  rows = spreadsheet_rows(test_tabs.open_tab("/"))
+  counts =
+    ["Can't be met,", "Drop,", "Replace,"].map(item => rows.count(it => it.starts_with(item)))
+  expect counts == [1, 13, 175] and rows.size == 189
 }

@@ -33,7 +33,7 @@ view Bundle(delivery: Delivery, marks: [Mark]) {
       <span>
         "Bundle {delivery.bundle}: drop at tie {delivery.tie}, {delivery.feet.with_commas()} ft"
       </span>
-      <span>"{delivery.used} to use, {delivery.spare} spare"</span>
+      <span>{delivery.usage()}</span>
     </h3>
     <ul>
       for mark in marks key mark.tie {

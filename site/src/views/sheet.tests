@@ -1,5 +1,5 @@
 import test_tabs { css }
-import ../pages { enter, open_track }
+import ../pages { enter, open_track, spreadsheet_rows }
 import ../rules/sketch { sketch }
 
 with test_tabs
@@ -35,14 +35,14 @@ test "the printout has every mark, whatever the list on the screen is showing" {
 test "the printout and the spreadsheet put each mark under its own bundle" {
   tab = open_track(sketch("...FFF".repeat(3) + ".".repeat(20) + "...FFF".repeat(2) + "..."))
   enter(tab, "Ties in a bundle", "3")
-  tab.click("Save")
-  tab.click("Marking list, for a spreadsheet")
-  expect tab.downloads()[0].text().lines()[1..] == [
-    "6,10,Failed,Straight,Failed in a row,1",
-    "12,22,Failed,Straight,Failed in a row,1",
-    "18,34,Failed,Straight,Failed in a row,1",
-    "44,86,Failed,Straight,Failed in a row,2",
-    "50,98,Failed,Straight,Failed in a row,2",
+  expect spreadsheet_rows(tab) == [
+    `Drop,12,,22,,,,1,"3 to use, 0 spare"`,
+    "Replace,6,,10,Failed,Straight,Failed in a row,1,",
+    "Replace,12,,22,Failed,Straight,Failed in a row,1,",
+    "Replace,18,,34,Failed,Straight,Failed in a row,1,",
+    `Drop,44,,86,,,,2,"2 to use, 1 spare"`,
+    "Replace,44,,86,Failed,Straight,Failed in a row,2,",
+    "Replace,50,,98,Failed,Straight,Failed in a row,2,",
   ]
 
   // The crew needs the ties as they were found, whichever view is on the screen.
