@@ -28,28 +28,36 @@ or number counts once you press Enter or leave its field. Undo goes back 200 ste
 left or another tab makes a change. **Save** and **Open** keep other surveys as files. Open asks
 before it replaces the survey, and refuses a file that has a field it doesn't know.
 
-## Questions for the owner
+Only Undo brings back a survey that's been replaced or shortened. If the saved one can't be read, the
+page says so, and has no way to get it back. Text that's still in a field is lost at a reload.
 
-- **Should a tie that nobody has painted count as sound?** It does, so a survey that's half entered
-  can say "the list clears every limit". Ties added by **Number of ties** are sound too, and have no
-  joints until they're marked. The alternative is a fourth condition, "not yet seen".
-- **Should one worn tie end a failed row?** It does, so with a limit of three, six failed ties with a
-  worn one in the middle are no breach of it. The alternative is that only a sound tie ends a row.
-- **May the tie right under a joint stay failed?** It may, if enough of its neighbors are sound. The
-  alternative is a limit of its own.
-- **Should the page keep a survey that's been replaced, shortened or found unreadable?** It says so
-  at the time. After that, only Undo brings back the first two, and the page has no way to get at the
-  third, which is left in the browser's storage.
+## How far a survey is entered
+
+Many inspectors paint only the bad ties, so a survey remembers how far it has been entered.
+
+- A new survey has no ties entered. Painting **Sound**, **Worn** or **Failed** enters every tie up to
+  the furthest one painted, even if no condition changes. The other brushes enter nothing.
+- **The rest are sound** enters all that remain, as one step to undo.
+- Ties added by **Number of ties** aren't entered, even if they were before being cut off, and have
+  no joints until they're marked.
+- Ties that aren't entered are counted as sound, and are drawn paler. The screen, the printout and
+  the spreadsheet name them, and nothing calls the track clear while there are any.
+- How far a survey is entered is saved and undone with the rest of it, and never changes its
+  breaches, list or bundles. The sample is fully entered, and so is a survey from before the page
+  kept track of this.
+
+**The page can't know that a tie was skipped** before the furthest one painted. Such a tie counts as
+entered and sound, so one stray click on the last tie enters the whole track. Undo takes that back.
 
 ## How it reads the brief
 
 The brief leaves these open. They're the choices to check against your railroad's rules.
 
-- A **worn** tie ends a row of failed ones, but doesn't count as sound. It can be replaced.
+- One **worn** tie ends a row of failed ones, but doesn't count as sound. It can be replaced.
 - A row, a stretch or a joint with **any tie on a curve** is held to the curve's values. If a curve
   value is looser than the straight one, the straight one is used, and the page says so.
 - A **joint** is marked on its nearest tie, and needs some sound ties among that one and its
-  neighbors. Enter 0 to turn that limit off.
+  neighbors, so the tie right under it may stay failed. Enter 0 to turn that limit off.
 - Ties **beyond the ends** never count as sound. A track shorter than a stretch is checked whole.
 - A limit **can't be met** if locked ties are in the way, or if it asks for more sound ties than
   there are. The list then has every tie there that can be replaced.
