@@ -24,7 +24,7 @@ var place: Size = 0
 // A stroke is shown while it's being drawn, and saved as one step when it ends.
 pub var stroke: Stroke? = none
 
-pub live survey = if @stroke is some(stroke) { painted(@saved.value, stroke) } else { @saved.value }
+pub live survey = if @stroke is some(stroke) { @saved.value.painted(stroke) } else { @saved.value }
 pub live report = report_for(@survey)
 pub live curves = runs_of(@survey.ties, tie => tie.is_curve)
 
@@ -45,10 +45,6 @@ task guard_unsaved_work {
   run while @is_unsaved
 
   await router.ask_before_leaving("This survey isn't saved in the browser. Leave anyway?")
-}
-
-fn painted(before: Survey, drawn: Stroke) -> Survey {
-  Survey { ..before, ties: drawn.applied_to(before.ties) }
 }
 
 // Saves a change as a step that can be undone, unless it leaves the survey and the cursor alone.
@@ -72,7 +68,7 @@ pub fn move_cursor(ties: Int) {
 pub fn paint_at_cursor(brush: Brush) {
   at = @cursor
   take_step(it => {
-    it.survey = painted(it.survey, Stroke { brush, began: at, ended: at })
+    it.survey = it.survey.painted(Stroke { brush, began: at, ended: at })
     if brush != :joint { it.place = at + 1 }
   })
 }
@@ -85,7 +81,7 @@ pub fn extend_stroke(to: Size) {
 
 pub fn finish_stroke() {
   drawn = @stroke else return
-  change(it => it = painted(it, drawn))
+  change(it => it = it.painted(drawn))
 }
 
 pub fn cancel_stroke() { @stroke = none }

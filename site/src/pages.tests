@@ -81,4 +81,6 @@ pub fn save_spreadsheet(tab: BrowserTab) -> Text {
   (tab.downloads().last() else panic("nothing was saved")).text()
 }
 
-pub fn spreadsheet_rows(tab: BrowserTab) -> List<Text> { save_spreadsheet(tab).lines()[1..].map(line => "{line}") }
+pub fn spreadsheet_rows(tab: BrowserTab) -> List<Text> {
+  save_spreadsheet(tab).lines()[1..].map(line => "{line}")
+}

@@ -46,6 +46,15 @@ pub fn Stroke.applied_to(self, ties: [Tie]) -> List<Tie> {
   })
 }
 
+// How many ties a stroke enters, from the start of a track. One that begins off it paints nothing.
+pub fn Stroke.ties_entered(self, length: Size) -> Size {
+  if @began >= length { return 0 }
+  match @brush {
+    :sound | :worn | :failed => min(max(@began, @ended) + 1, length)
+    :curve | :joint | :locked => 0
+  }
+}
+
 spec fn Brush.has_painted(self, tie: Tie, before: Tie, first: Tie) -> Bool {
   match self {
     :sound => tie.condition == :sound

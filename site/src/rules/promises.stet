@@ -142,6 +142,13 @@ pub proof fn leaves_no_crew_short(
   }
 }
 
+// How far a survey is entered never changes its breaches, list or bundles.
+pub proof fn plans_alike_however_far_entered(survey: Survey, other: Survey) {
+  require identical(Survey { ..survey, ties_to_enter: 0 }, Survey { ..other, ties_to_enter: 0 })
+  require report_for(survey) returns _ and report_for(other) returns _
+  claim report_for(survey) == report_for(other)
+}
+
 spec fn is_true_account(findings: [Finding], walked: [Tie], ties: [Tie], limits: Limits) -> Bool {
   has_ranges = every from in 0..ties.size {
     every to in 0..=ties.size { names_range(findings, walked, ties, limits, from, to) }

@@ -38,12 +38,27 @@ fn rows(survey: Survey, report: Report) -> List<Row> {
 fn Row.cells(self, survey: Survey) -> List<Text> {
   match self {
     :unmet(it) => [
-      "Can't be met", "{it.from + 1}", "{it.to}", "{feet(it.from, survey.spacing)}", "", "", "", "",
+      "Can't be met",
+      "{it.from + 1}",
+      "{it.to}",
+      "{feet(it.from, survey.spacing)}",
+      "",
+      "",
+      "",
+      "",
       it.why_unmet(),
     ]
     :drop(it) => ["Drop", "{it.tie}", "", "{it.feet}", "", "", "", "{it.bundle}", it.usage()]
     :replace(it) => [
-      "Replace", "{it.tie}", "", "{it.feet}", it.condition, it.track, it.reasons, "{it.bundle}", "",
+      "Replace",
+      "{it.tie}",
+      "",
+      "{it.feet}",
+      it.condition,
+      it.track,
+      it.reasons,
+      "{it.bundle}",
+      "",
     ]
   }
 }

@@ -1,5 +1,6 @@
 // All that the inspector enters. This is what's saved.
 import json { Json }
+import ./brushes { Stroke }
 import ./bundles { BundleSize }
 import ./limits { Limits }
 import ./track { Tie }
@@ -28,9 +29,17 @@ pub data Survey {
   bundle_size: BundleSize = 16,
   // No new tie is to be carried further than this from its bundle.
   longest_carry: Feet = 250,
+  // This many ties at the far end aren't entered yet, and are counted as sound. A survey that was
+  // saved without this field has none.
+  ties_to_enter: Size = 0,
 }
+  where ties_to_enter <= ties.size
+    and ties[ties.size - ties_to_enter..].all(tie => tie.condition == :sound)
 
 pub Survey is Json
+
+// How many ties are entered, which is also the place of the first one that isn't.
+pub fn Survey.entered(self) -> Size { @ties.size - @ties_to_enter }
 
 // A track of sound ties. `first_joint` is a tie's number, and welded rail has no `rail_length`.
 pub fn blank_track(
@@ -51,6 +60,24 @@ pub fn blank_track(
   ties
 }
 
+// Painting a tie's condition enters it, and every tie before it.
+pub fn Survey.painted(self, stroke: Stroke) -> Survey {
+  claim result.ties == stroke.applied_to(@ties)
+  claim identical(result, Survey { ..self, ties: result.ties, ties_to_enter: result.ties_to_enter })
+  claim result.entered() >= @entered()
+  claim every at in @entered()..@ties.size {
+    (at < result.entered())
+      == (stroke.brush is :sound | :worn | :failed
+        and stroke.began < @ties.size
+        and (at <= stroke.began or at <= stroke.ended))
+  }
+
+  claim never panics
+
+  entered = max(@entered(), stroke.ties_entered(@ties.size))
+  Survey { ..self, ties: stroke.applied_to(@ties), ties_to_enter: @ties.size - entered }
+}
+
 // Ties are added or taken away at the far end.
 pub fn Survey.resize(edit self, length: TrackLength) {
   claim @ties.size == length
@@ -58,9 +85,13 @@ pub fn Survey.resize(edit self, length: TrackLength) {
     @ties[at] == if at < old @ties.size { (old @ties)[at] } else { Tie {} }
   }
 
-  claim identical(self, Survey { ..old self, ties: @ties })
+  // No tie is entered by being added, and none that's kept has to be entered again.
+  claim @entered() == min(old @entered(), length)
+  claim identical(self, Survey { ..old self, ties: @ties, ties_to_enter: @ties_to_enter })
+  claim never panics
 
-  @ties = List.filled_by(length, at => @ties.get(at) else Tie {})
+  ties = List.filled_by(length, at => @ties.get(at) else Tie {})
+  self = Survey { ..self, ties, ties_to_enter: length - min(@entered(), length) }
 }
 
 // A distance in ties, to the nearest foot.

@@ -58,6 +58,8 @@ test "a file that isn't a survey is refused" {
     `{"name":"","ties":[{}],"bundle_size":0}`,
     `{"name":"","ties":[{"Condition":"failed"}]}`,
     `{"name":"","ties":[{}],"limit":{"stretch":9}}`,
+    `{"name":"","ties":[{}],"ties_to_enter":2}`,
+    `{"name":"","ties":[{"condition":"failed"}],"ties_to_enter":1}`,
   )
   tab = open_track(sketch("..F.."))
   choose_file(tab, text)

@@ -12,11 +12,17 @@ pub view NewSurvey(on.close) {
 
   fn start() {
     ties = blank_track(@length else return, @first_joint else 1, @rail_length)
-    start_on(Survey { name: @name.trim(), ties })
+    start_on(Survey { name: @name.trim(), ties, ties_to_enter: ties.size })
   }
 
   fn start_on(next: Survey) {
-    screen.start_on(Survey { ..desk.survey, name: next.name, ties: next.ties })
+    screen.start_on(Survey {
+      ..desk.survey,
+      name: next.name,
+      ties: next.ties,
+      ties_to_enter: next.ties_to_enter,
+    })
+
     on.close()
   }
 

@@ -1,0 +1,35 @@
+import ./brushes { Brush }
+import ./sketch { sketch }
+
+type Place = Int where 0 <= it <= 12
+type Edit = paint(Brush, Place, Place) | resize(Place)
+
+test "a survey is entered as far as a tick beside each tie says, and is saved that way" (
+  edits: List<Edit>,
+) {
+  var survey = Survey { name: "", ties: sketch("........"), ties_to_enter: 8 }
+  var ticks = List.filled(8, false)
+  for made in edits {
+    match made {
+      :paint(brush, began, ended) => {
+        survey = survey.painted(Stroke { brush, began, ended })
+        if brush is :curve | :joint | :locked or began >= ticks.size { continue }
+        for at in 0..ticks.size {
+          if at <= began or at <= ended { ticks[at] = true }
+        }
+      }
+      :resize(last) => {
+        survey.resize(last + 1)
+        ticks = List.filled_by(last + 1, at => ticks.get(at) == true)
+      }
+    }
+  }
+
+  expect List.filled_by(survey.ties.size, at => at < survey.entered()) == ticks
+  expect json.decode_strict<Survey>(json.encode(survey)) == survey
+}
+
+test "a survey from before the page kept track is fully entered" {
+  expect json.decode_strict<Survey>(`{"name":"","ties":[{},{"condition":"worn"},{}]}`).entered()
+    == 3
+}
