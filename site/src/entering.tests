@@ -1,6 +1,7 @@
 // How far a survey is entered, and what the page says until that's all the way.
+import random
 import test_tabs { BrowserTab, css }
-import ./pages { open_track }
+import ./pages { enter, open_track, paint, spreadsheet_rows }
 import ./rules/sketch { sketch }
 
 with test_tabs
@@ -28,5 +29,93 @@ test "a mile with nothing painted isn't called clear" {
   }
 
   tab.set_printing(false)
-  expect pages.spreadsheet_rows(tab) == ["Not entered,1,3250,0,,,,,Counted as sound"]
+  expect spreadsheet_rows(tab) == ["Not entered,1,3250,0,,,,,Counted as sound"]
+}
+
+data Progress { entered: Int, length: Int }
+
+// What's said of a sound track's limits, and of its ties that aren't entered.
+fn said(tab: BrowserTab) -> List<Text> {
+  tab.screen()
+    .lines()
+    .filter(
+      line => ["every limit", "within your limits", "entered yet"].any(it => line.contains(it))
+    )
+    .map(line => "{line}")
+}
+
+// The track is sound, so it's to be called clear just when all of it is entered.
+fn expect_account_of(tab: BrowserTab, now: Progress) {
+  (first, last) = (now.entered + 1, now.length)
+  notice = match last - now.entered {
+    0 => "the list clears every limit"
+    1 => "Tie {last} isn't entered yet, and is counted as sound."
+    else => "Ties {first}–{last} aren't entered yet, and are counted as sound."
+  }
+
+  is_whole = now.entered == last
+  tab.click("Breaches")
+  expect said(tab)
+    == if is_whole { [notice, "The whole track is within your limits."] } else { [notice] }
+  tab.set_printing(true)
+  expect said(tab) == [notice]
+  tab.set_printing(false)
+  expect spreadsheet_rows(tab).join("\n")
+    == if is_whole {
+      ""
+    } else {
+      "Not entered,{first},{last},{2 * now.entered},,,,,Counted as sound"
+    }
+
+  tab.click("Track")
+}
+
+test "after any edit, the screen, the printout and the spreadsheet name the ties that remain" {
+  set_time_limit(120s)
+  var rng = random.new(each(1..=4)), now = Progress { entered: 0, length: 8 }
+  var done = List<Progress>(), undone = List<Progress>()
+  tab = open_new_survey(now.length)
+  tab.reload()
+  var steps = [
+    "sound", "sound", "curve", "length", "length", "rest", "undo", "undo", "redo", "reload",
+  ]
+  rng.shuffle(edit steps)
+  for step in steps {
+    (from, to, before) = (1 + rng.below(now.length), 1 + rng.below(now.length), now)
+    match step {
+      "sound" => {
+        paint(tab, "Sound", from, to)
+        now.entered = max(now.entered, max(from, to))
+      }
+      "curve" => paint(tab, "Curve", from, to)
+      "length" => {
+        length = 6 + rng.below(5)
+        enter(tab, "Number of ties", "{length}")
+        now = Progress { entered: min(now.entered, length), length }
+      }
+      "rest" => if now.entered < now.length {
+        tab.click("The rest are sound")
+        now.entered = now.length
+      }
+      "undo" => if done.pop() is some(earlier) {
+        tab.click("Undo")
+        undone.push(replace(edit now, earlier))
+      }
+      "redo" => if undone.pop() is some(later) {
+        tab.click("Redo")
+        done.push(replace(edit now, later))
+      }
+      else => {
+        tab.reload()
+        (done, undone) = ([], [])
+      }
+    }
+
+    if step == "curve" or (step is "sound" | "length" | "rest" and now != before) {
+      done.push(before)
+      undone.clear()
+    }
+
+    expect_account_of(tab, now)
+  }
 }
