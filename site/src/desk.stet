@@ -7,6 +7,7 @@ import ./rules/report { report_for }
 import ./rules/sample { sample_survey }
 import ./rules/survey { Survey }
 import ./rules/track { runs_of }
+import ./rules/verdict { notice_for, verdict_on }
 
 // Undo brings back the cursor too, so that typing goes on from the right tie.
 data Work { survey: Survey, place: Size }
@@ -27,6 +28,12 @@ pub var stroke: Stroke? = none
 pub live survey = if @stroke is some(stroke) { @saved.value.painted(stroke) } else { @saved.value }
 pub live report = report_for(@survey)
 pub live curves = runs_of(@survey.ties, tie => tie.is_curve)
+
+// These count a stroke's ties as entered only once it ends. If the notice went sooner, the track
+// would move up under the pointer.
+pub live notice = notice_for(@saved.value)
+pub live verdict_as_found = verdict_on(@saved.value, @report.findings)
+pub live verdict_after_work = verdict_on(@saved.value, @report.unmet)
 
 pub live is_unreadable =
   @saved.is_unreadable or (@saved.found is none and @saved_earlier.is_unreadable)

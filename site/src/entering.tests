@@ -35,13 +35,9 @@ test "a mile with nothing painted isn't called clear" {
 data Progress { entered: Int, length: Int }
 
 // What's said of a sound track's limits, and of its ties that aren't entered.
-fn said(tab: BrowserTab) -> List<Text> {
-  tab.screen()
-    .lines()
-    .filter(
-      line => ["every limit", "within your limits", "entered yet"].any(it => line.contains(it))
-    )
-    .map(line => "{line}")
+fn said(tab: BrowserTab, within: Str = "main") -> List<Text> {
+  phrases = ["every limit", "within your limits", "entered yet"]
+  tab.texts(css("{within} :is(p, dd)")).filter(text => phrases.any(it => text.contains(it)))
 }
 
 // The track is sound, so it's to be called clear just when all of it is entered.
@@ -58,7 +54,7 @@ fn expect_account_of(tab: BrowserTab, now: Progress) {
   expect said(tab)
     == if is_whole { [notice, "The whole track is within your limits."] } else { [notice] }
   tab.set_printing(true)
-  expect said(tab) == [notice]
+  expect said(tab, within: ".printout") == [notice]
   tab.set_printing(false)
   expect spreadsheet_rows(tab).join("\n")
     == if is_whole {
@@ -118,4 +114,15 @@ test "after any edit, the screen, the printout and the spreadsheet name the ties
 
     expect_account_of(tab, now)
   }
+}
+
+test "the track stays under the pointer while a stroke enters its last tie" {
+  tab = open_new_survey(20)
+  before = tab.bounding_box(css(".rows"))
+  pages.point_at_tie(tab, 20)
+  tab.pointer_down()
+  expect tab.bounding_box(css(".rows")) == before
+  expect not tab.is_visible("the list clears every limit")
+  tab.pointer_up()
+  expect said(tab) == ["the list clears every limit"]
 }

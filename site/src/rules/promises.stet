@@ -8,6 +8,7 @@ import ./plan { does_the_job, is_allowed, is_exhausted, renewed }
 import ./report { Report, report_for }
 import ./survey { Survey }
 import ./track { Tie }
+import ./verdict { verdict_on }
 import ./wording { is_long_row, is_real, is_weak_joint, is_weak_stretch, under_joint }
 
 // Every breach is named, both as the track was found and after the work, and nothing else is.
@@ -142,11 +143,29 @@ pub proof fn leaves_no_crew_short(
   }
 }
 
+// Track that's called clear, as found or after the work, has been entered to its end and has no breach.
+pub proof fn passes_off_no_track_as_clear(survey: Survey, report: Report) {
+  require report_for(survey) returns _ and report_for(survey) == report
+  claim if verdict_on(survey, report.findings) == :clear { is_clear(survey, survey.ties) }
+  claim if verdict_on(survey, report.unmet) == :clear { is_clear(survey, report.after) }
+
+  names_every_breach(survey, report)
+}
+
 // How far a survey is entered never changes its breaches, list or bundles.
 pub proof fn plans_alike_however_far_entered(survey: Survey, other: Survey) {
   require identical(Survey { ..survey, ties_to_enter: 0 }, Survey { ..other, ties_to_enter: 0 })
   require report_for(survey) returns _ and report_for(other) returns _
   claim report_for(survey) == report_for(other)
+}
+
+spec fn is_clear(survey: Survey, ties: [Tie]) -> Bool {
+  survey.ties_to_enter == 0 and every at in 0..ties.size {
+    not is_weak_joint(survey.ties, ties, survey.limits, at) and every to in 0..=ties.size {
+      not is_long_row(survey.ties, ties, survey.limits, at, to)
+        and not is_weak_stretch(survey.ties, ties, survey.limits, at, to)
+    }
+  }
 }
 
 spec fn is_true_account(findings: [Finding], walked: [Tie], ties: [Tie], limits: Limits) -> Bool {

@@ -20,7 +20,11 @@ pub view BreachList() {
   <UnmetList/>
   <section class="found-list">
     <h2>"As found"</h2>
-    if desk.report.findings.is_empty() { <p>"The whole track is within your limits."</p> }
+    match desk.verdict_as_found {
+      :clear => <p>"The whole track is within your limits."</p>
+      :clear_so_far => <p>"No breach has been found so far, but there are ties still to enter."</p>
+      :in_breach => {}
+    }
     <ul>
       for index, finding in desk.report.findings key index {
         <Line finding={finding}>{finding.problem()}</Line>

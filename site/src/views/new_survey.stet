@@ -29,7 +29,7 @@ pub view NewSurvey(on.close) {
   <dialog.Dialog aria-label="Start a survey" on.close={on.close()}>
     <h2>"Start a survey"</h2>
     <p>
-      "Every tie starts as sound, and your limits are kept. This replaces the survey that's open, so save that to a file first if you'll need it again."
+      "Every tie is counted as sound until you enter it, and your limits are kept. This replaces the survey that's open, so save that to a file first if you'll need it again."
     </p>
     <form on.submit={start()}>
       <label>"Line and mileposts" <input autofocus value={edit @name}/></label>

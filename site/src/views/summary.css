@@ -1,3 +1,7 @@
+.notice { display: flex; justify-content: space-between; align-items: center; gap: 0.75rem; padding: 0.3rem 0.75rem }
+.notice p { margin: 0 }
+.notice button { flex: none }
+
 .summary { display: grid; grid-template-columns: repeat(4, 1fr); gap: 0.5rem; margin: 0 }
 
 .summary > div {
@@ -32,4 +36,9 @@ dd { margin: 0 }
   .figure { font-size: 1.35rem }
   dt { font-size: 0.8rem }
   .detail { font-size: 0.7rem }
+}
+
+@media print {
+  .notice { font-weight: 700 }
+  .notice button { display: none }
 }

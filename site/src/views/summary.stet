@@ -1,4 +1,4 @@
-// The four figures that sum up the job.
+// The four figures that sum up the job, under a notice of any ties that they only take to be sound.
 import ../desk
 
 pub view Summary() {
@@ -7,6 +7,14 @@ pub view Summary() {
   live dropped = desk.report.drops.size * desk.survey.bundle_size
   live unmet = desk.report.unmet.size
 
+  if desk.notice is some(notice) {
+    <div class="notice alert warning">
+      <p>{notice}</p>
+      <button class="small" on.click={desk.change(it => it.ties_to_enter = 0)}>
+        "The rest are sound"
+      </button>
+    </div>
+  }
   <dl class="summary">
     <Figure label="Breaches found" value={desk.report.findings.size} class="found">
       "in {desk.survey.ties.size.with_noun("tie", "ties")}"
@@ -18,7 +26,11 @@ pub view Summary() {
       "{@dropped.with_noun("tie", "ties")}, {(@dropped - @listed).with_commas()} spare"
     </Figure>
     <Figure label="Can't be met" value={@unmet} class="unmet" class.is-bad={@unmet > 0}>
-      if @unmet == 0 { "the list clears every limit" } else { "left after the work" }
+      match desk.verdict_after_work {
+        :clear => "the list clears every limit"
+        :clear_so_far => "in the ties entered so far"
+        :in_breach => "left after the work"
+      }
     </Figure>
   </dl>
 }
