@@ -1,7 +1,7 @@
 // How far a survey is entered, and what the page says until that's all the way.
 import random
-import test_tabs { BrowserTab, css }
-import ./pages { enter, open_track, paint, spreadsheet_rows }
+import test_tabs { BrowserTab, css, open_tab }
+import ./pages { drawn, enter, open_track, paint, point_at_tie, spreadsheet_rows }
 import ./rules/sketch { sketch }
 
 with test_tabs
@@ -119,10 +119,143 @@ test "after any edit, the screen, the printout and the spreadsheet name the ties
 test "the track stays under the pointer while a stroke enters its last tie" {
   tab = open_new_survey(20)
   before = tab.bounding_box(css(".rows"))
-  pages.point_at_tie(tab, 20)
+  point_at_tie(tab, 20)
   tab.pointer_down()
   expect tab.bounding_box(css(".rows")) == before
   expect not tab.is_visible("the list clears every limit")
   tab.pointer_up()
   expect said(tab) == ["the list clears every limit"]
+}
+
+// The ties that the notice names, or nothing if there's no notice.
+fn remaining(tab: BrowserTab) -> Text {
+  tab.texts(css("main .notice p")).map(text => "{text.words().list()[1]}").join("")
+}
+
+fn open_half_typed() -> BrowserTab {
+  tab = open_new_survey(20)
+  for key in "sssfffssss".chars { tab.press("{key}") }
+  tab
+}
+
+fn open_file(tab: BrowserTab, body: [u8]) {
+  tab.add_file("other.json", "application/json", body)
+  tab.type(css("input[type=file]"), "other.json")
+  expect test_tabs.becomes_true(5s, () => tab.is_visible("Replace it"))
+  tab.click("Replace it")
+}
+
+test "typing enters ties, and how far is kept through undo, other brushes, a reload and a file" {
+  set_time_limit(120s)
+  tab = open_half_typed()
+  expect spreadsheet_rows(tab) == [
+    "Not entered,11,20,20,,,,,Counted as sound",
+    `Drop,6,,10,,,,1,"1 to use, 15 spare"`,
+    "Replace,6,,10,Failed,Straight,Failed in a row,1,",
+  ]
+  tab.click("Undo")
+  expect remaining(tab) == "10–20"
+  tab.click("Redo")
+  expect remaining(tab) == "11–20"
+  for key in ["j", "l", "c"] { tab.press(key) }
+  paint(tab, "Curve", 15, 18)
+  paint(tab, "Joint", 19, 19)
+  paint(tab, "Locked", 20, 19)
+  paint(tab, "Worn", 2, 2)
+  expect remaining(tab) == "11–20"
+  tab.reload()
+  expect remaining(tab) == "11–20"
+
+  tab.click("Save")
+  tab.click("Survey, to open later")
+  tab.click("The rest are sound")
+  open_file(tab, tab.downloads()[1].body)
+  expect remaining(tab) == "11–20"
+}
+
+test "the rest are sound in one step, and ties that are added aren't entered" {
+  set_time_limit(120s)
+  tab = open_half_typed()
+  tab.click("The rest are sound")
+  expect remaining(tab) == "" and not tab.is_visible("The rest are sound")
+  expect tab.is_visible("the list clears every limit") and drawn(tab, "picked") == [6]
+
+  // The keys are still heard, though the button that had the focus has gone.
+  tab.press("ctrl+z")
+  expect remaining(tab) == "11–20" and not tab.is_visible("the list clears every limit")
+  tab.press("ctrl+shift+z")
+  enter(tab, "Number of ties", "21")
+  expect tab.is_visible("Tie 21 isn't entered yet, and is counted as sound.")
+  enter(tab, "Number of ties", "15")
+  expect remaining(tab) == ""
+  enter(tab, "Number of ties", "18")
+  expect remaining(tab) == "16–18"
+}
+
+test "a stroke enters up to its furthest tie, unless it's canceled" {
+  tab = open_new_survey(20)
+  tab.reload()
+  paint(tab, "Sound", 15, 12)
+  expect remaining(tab) == "16–20" and tab.is_enabled("Undo")
+  tab.click(css(".brushes button", text: "Failed"))
+  point_at_tie(tab, 17)
+  tab.pointer_down()
+  point_at_tie(tab, 19)
+  tab.press("escape")
+  tab.pointer_up()
+  expect remaining(tab) == "16–20"
+  paint(tab, "Worn", 20, 20)
+  expect remaining(tab) == ""
+}
+
+test "two tabs agree on how far the survey is entered" {
+  first = open_new_survey(20)
+  second = open_tab("/")
+  second.resize(1280, 900)
+  paint(first, "Sound", 9, 9)
+  paint(second, "Worn", 3, 3)
+  expect remaining(first) == "10–20" and remaining(second) == "10–20"
+  second.click("The rest are sound")
+  expect remaining(first) == "" and first.is_disabled("Undo")
+}
+
+// This is as the page wrote it before it kept track of what's entered.
+const older_survey = `{"name":"Mill lead","ties":[{},{"condition":"worn"},{},{}],"spacing":19.5}`
+
+test "the sample and older surveys are fully entered, even in place of one that isn't" {
+  set_time_limit(120s)
+  tab = open_new_survey(20)
+  source = each("file", "browser", "sample")
+  match source {
+    "file" => open_file(tab, older_survey.bytes)
+    "browser" => {
+      tab.store(:unsent, "survey", older_survey)
+      tab.reload()
+    }
+    else => {
+      tab.click("New survey")
+      tab.click("Load the sample")
+    }
+  }
+
+  expect tab.value("Number of ties") == if source == "sample" { "3250" } else { "4" }
+  expect remaining(tab) == ""
+}
+
+test "the notice is printed above the figures, without its button" {
+  tab = open_half_typed()
+  tab.set_printing(true)
+  expect not tab.is_visible("The rest are sound")
+  expect tab.bounding_box(css(".printout .notice")).y
+    < tab.bounding_box(css(".printout .summary")).y
+}
+
+test "ties that aren't entered come before what can't be met, and don't hide it" {
+  tab = open_track(sketch("...FFFF...", locks: "   LLLL"))
+  enter(tab, "Number of ties", "11")
+  expect tab.is_visible("left after the work") and remaining(tab) == "11"
+  expect spreadsheet_rows(tab) == [
+    "Not entered,11,11,20,,,,,Counted as sound",
+    `Can't be met,4,7,6,,,,,"4 failed in a row, limit 2. Only replacing locked ties would clear it."`,
+  ]
 }
