@@ -4,6 +4,7 @@
 
 :root {
   --sound: light-dark(#6a5543, #8a7159);
+  --pale: color-mix(in srgb, var(--sound) 26%, transparent);
   --worn: #e2a52f;
   --failed: light-dark(#d5301f, #f2553f);
   --new: light-dark(#2f9e5b, #3fb970);
@@ -20,6 +21,7 @@
   --joint-breach: light-dark(#b01fd2, #e083ff);
 
   --sound-wood: linear-gradient(var(--sound), var(--sound));
+  --pale-wood: linear-gradient(var(--pale), var(--pale));
   --worn-wood: linear-gradient(93deg, var(--worn) 43%, #8a5a10 47% 53%, var(--worn) 57%);
   --failed-wood: linear-gradient(155deg, var(--failed) 45%, transparent 46% 54%, var(--failed) 55%);
   --new-wood: radial-gradient(circle, #fff 2.5px, var(--new) 3.5px);

@@ -71,7 +71,8 @@ fn breaches_at(findings: [Finding], at: Size) -> Text {
 // All that's known about one tie.
 pub fn describe_tie(survey: Survey, report: Report, at: Size) -> Text {
   tie = survey.ties[at]
-  var text = "Tie {at + 1} at {feet(at, survey.spacing).with_commas()} ft: {tie.condition.name}"
+  state = if at < survey.entered() { tie.condition.name } else { "not entered" }
+  var text = "Tie {at + 1} at {feet(at, survey.spacing).with_commas()} ft: {state}"
   if tie.is_curve { text.add(", on a curve") }
   if tie.has_joint { text.add(", at a joint") }
   if tie.is_locked { text.add(", locked") }

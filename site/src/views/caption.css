@@ -6,5 +6,6 @@ li { display: flex; align-items: center; gap: 0.5rem; font-size: 0.8rem }
 
 .for-pick { background: radial-gradient(circle, var(--paint) 5px, transparent 6px) }
 .for-new { height: 16px; background: var(--new-wood) center / 11px 100% no-repeat }
+.for-pale { height: 16px; background: var(--pale-wood) center / 11px 100% no-repeat }
 .for-bend { border-radius: 3px; background: var(--curve-bed) }
 .for-drop { display: grid; place-content: center; height: 15px; border-radius: 3px; background: var(--bundle); color: #fff; font-size: 10px }

@@ -3,6 +3,8 @@
 svg { display: block; width: 100%; height: 40px }
 
 .bend { fill: var(--curve-bed) }
+.entered { fill: var(--sound); fill-opacity: 0.7 }
+.not-entered { fill: var(--pale) }
 .worn-bar { fill: var(--worn) }
 .failed-bar { fill: var(--failed) }
 .underline { fill: var(--breach-text); stroke: var(--breach-text); vector-effect: non-scaling-stroke }

@@ -36,6 +36,7 @@ pub view Overview(ties: [Tie], findings: [Finding]) {
         for (from, to) in desk.curves key from {
           <rect class="bend" x={from} width={to - from} height="100"/>
         }
+        if desk.survey.ties_to_enter > 0 { <Progress/> }
         <Bars track={ties}/>
         <Underlines findings={findings}/>
       </svg>
@@ -43,6 +44,15 @@ pub view Overview(ties: [Tie], findings: [Finding]) {
       <span class="here" style.left="{percent(screen.first_in_view, @size)}%"></span>
     </div>
   </div>
+}
+
+// Sound ties have no bar, so while any remain, both parts are shaded as their ties are on the
+// track. The curves show above them.
+view Progress() {
+  live entered = desk.survey.entered()
+
+  <rect class="entered" y="30" width={@entered} height="70"/>
+  <rect class="not-entered" x={@entered} y="30" width={desk.survey.ties_to_enter} height="70"/>
 }
 
 // Each bar shows what share of its ties are failed, with the worn ones stacked on top.

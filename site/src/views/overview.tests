@@ -1,5 +1,5 @@
 import test_tabs { BrowserTab, css }
-import ../pages { open_track, ties_under }
+import ../pages { enter, open_track, ties_under }
 import ../rules/sketch { sketch }
 
 with test_tabs
@@ -35,4 +35,12 @@ test "a press on the overview goes to that place, from any tab" {
   tab.pointer_up()
   tab.point_at(css("main .map"), 5.0, 30.0)
   expect ties_under(tab, ".cursor") == (1000, 1000)
+}
+
+test "the overview sets the ties that aren't entered apart, just while there are any" {
+  tab = open_track(long_track)
+  expect tab.count(css("main .map :is(.entered, .not-entered)")) == 0
+  enter(tab, "Number of ties", "1500")
+  expect box_of(tab, ".map .entered") == "0 30 1300 70"
+  expect box_of(tab, ".map .not-entered") == "1300 30 200 70"
 }

@@ -72,3 +72,18 @@ test "painting doesn't scroll a phone's page from under the finger" {
   tab.finger_up()
   expect tab.is_enabled("Undo") and tab.bounding_box(css("#strip")).y == before
 }
+
+test "ties that aren't entered are drawn and described that way, with their marks" {
+  tab = open_track(sketch("..F..."))
+  pages.enter(tab, "Number of ties", "10")
+  for brush in ["Curve", "Joint", "Locked"] { pages.paint(tab, brush, 7, 7) }
+  expect drawn(tab, "not-entered") == [7, 8, 9, 10] and ties_under(tab, ".band.curve") == (7, 7)
+  expect drawn(tab, "joint") == [7] and drawn(tab, "locked") == [7]
+  expect tab.is_visible("Tie 7 at 12 ft: not entered, on a curve, at a joint, locked.")
+  expect tab.is_visible("Tie not entered")
+
+  pages.paint(tab, "Sound", 8, 8)
+  expect tab.is_visible("Tie 8 at 14 ft: sound.")
+  tab.click("After the work")
+  expect drawn(tab, "not-entered") == [9, 10]
+}

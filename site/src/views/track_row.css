@@ -57,6 +57,7 @@
 .worn { --wood: var(--worn-wood) }
 .failed { --wood: var(--failed-wood) }
 .new { --wood: var(--new-wood) }
+.not-entered { --wood: var(--pale-wood) }
 .locked { --cover: var(--planks) }
 
 .picked::after {

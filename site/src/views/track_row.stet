@@ -17,7 +17,7 @@ pub view TrackRow(start: Size, length: RowLength) {
     }
     <div class="ties">
       for at in start..@end {
-        <Crosstie number={at + 1} tie={desk.survey.ties[at]} is_picked={desk.report.picks[at]}/>
+        <Crosstie number={at + 1} tie={desk.survey.ties[at]} is_entered={at < desk.survey.entered()} is_picked={desk.report.picks[at]}/>
       }
     </div>
     <div class="rails" style.--from="0" style.--to={@end - start}></div>
@@ -48,11 +48,12 @@ pub view TrackRow(start: Size, length: RowLength) {
   </div>
 }
 
-view Crosstie(number: Int, tie: Tie, is_picked: Bool) {
+view Crosstie(number: Int, tie: Tie, is_entered: Bool, is_picked: Bool) {
   live is_new = is_picked and screen.shows_after
 
   <div
     class="tie {if @is_new { "new" } else { tie.condition.name }}"
+    class.not-entered={not is_entered}
     class.joint={tie.has_joint}
     class.locked={tie.is_locked}
     class.picked={is_picked and not @is_new}
