@@ -83,6 +83,13 @@ about a report, and promises.stet joins the two and carries them on to the crew'
   the bundle that serves it and within the longest carry. A bundle's ties used are its marks, and
   used and spare add up to one bundle, with no spare below zero. It's dropped among its own ties,
   and so on the track. The tie numbers, feet and conditions on both lists are right.
+- **No half-entered survey is called clear.** The verdict behind both all-clears is "clear" only if
+  every tie is entered and there's no breach. There's a notice just when some ties aren't entered.
+- **How far a survey is entered never changes its breaches, list or bundles.** A stroke of Sound, Worn
+  or Failed enters the ties up to its furthest, and no others. No other brush enters a tie, nor does
+  a new length, and neither makes a tie that's kept have to be entered again.
+- **The spreadsheet leaves nothing out.** It has a row for any ties that aren't entered, and for each
+  limit that can't be met, each drop and each mark. Their order and their cells are only tested.
 - **Editing changes only what it should.** A stroke paints every tie that it spans and no other, or
   for a joint just the last, and leaves their other marks alone. A new length keeps the ties that fit.
   A new track is all sound, with a joint at the first one given and at each rail's length after it.
@@ -97,7 +104,7 @@ and it isn't proved to end.
 Two searches aren't proved, so proved code checks what they propose. One swaps worn ties on the list
 for failed ones, and is ignored unless its list is as good. The other shares the list among bundles,
 and is followed only while a bundle can hold and reach its ties. Each number that's typed, opened or
-loaded is checked against its range.
+loaded is checked against its range, and a survey is refused if a tie that isn't entered isn't sound.
 
 ## What's only tested
 
@@ -109,10 +116,12 @@ loaded is checked against its range.
 - Breaches that overlap are merged into one finding. That, a finding's place and problem in words,
   the reasons beside each mark, and whether locked ties are all that's in the way of a limit are
   compared with a slow model of the rules above.
-- The other wording, such as the range of marks beside a bundle.
-- All that's drawn, printed or exported, including the four figures at the top.
+- The other wording, such as the range of marks beside a bundle, and the ties that the notice names.
+- All that's drawn, printed or exported, including the four figures at the top. The screen, the
+  printout and the spreadsheet are compared on drawn tracks, and after drawn runs of edits.
 - Laying the track out in rows, and finding the tie under the pointer. Breaches and strokes that
   span two rows are tried at each length of row: 20, 40, 50 and 80 ties.
+- That a new survey starts with no ties entered, and that **The rest are sound** enters them all.
 - The keys, undo, the forms, saving, files, and two tabs at once. A test checks that the survey is in
   the storage that outlasts a crash, but killing the browser has only been tried by hand.
 

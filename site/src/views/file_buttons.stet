@@ -1,4 +1,4 @@
-// Surveys as files, and the marking list as a spreadsheet.
+// Surveys as files, and the job as a spreadsheet.
 import browser
 import icons { Icon }
 import json
