@@ -143,7 +143,8 @@ pub proof fn leaves_no_crew_short(
   }
 }
 
-// Track that's called clear, as found or after the work, has been entered to its end and has no breach.
+// Track that's called clear, as found or after the work, has been entered to its end and has no
+// breach.
 pub proof fn passes_off_no_track_as_clear(survey: Survey, report: Report) {
   require report_for(survey) returns _ and report_for(survey) == report
   claim if verdict_on(survey, report.findings) == :clear { is_clear(survey, survey.ties) }

@@ -43,8 +43,17 @@ fn Row.cells(self, survey: Survey) -> List<Text> {
     :not_entered(from, to) => range_cells("Not entered", from, to, survey, "Counted as sound")
     :unmet(it) => range_cells("Can't be met", it.from, it.to, survey, it.why_unmet())
     :drop(it) => ["Drop", "{it.tie}", "", "{it.feet}", "", "", "", "{it.bundle}", it.usage()]
-    :replace(it) =>
-      ["Replace", "{it.tie}", "", "{it.feet}", it.condition, it.track, it.reasons, "{it.bundle}", ""]
+    :replace(it) => [
+      "Replace",
+      "{it.tie}",
+      "",
+      "{it.feet}",
+      it.condition,
+      it.track,
+      it.reasons,
+      "{it.bundle}",
+      "",
+    ]
   }
 }
 

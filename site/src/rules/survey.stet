@@ -75,6 +75,8 @@ pub fn Survey.painted(self, stroke: Stroke) -> Survey {
   claim never panics
 
   entered = max(@entered(), stroke.ties_entered(@ties.size))
+
+  // allow(slow-guard): The stroke already goes over every tie.
   Survey { ..self, ties: stroke.applied_to(@ties), ties_to_enter: @ties.size - entered }
 }
 

@@ -17,7 +17,12 @@ pub view TrackRow(start: Size, length: RowLength) {
     }
     <div class="ties">
       for at in start..@end {
-        <Crosstie number={at + 1} tie={desk.survey.ties[at]} is_entered={at < desk.survey.entered()} is_picked={desk.report.picks[at]}/>
+        <Crosstie
+          number={at + 1}
+          tie={desk.survey.ties[at]}
+          is_entered={at < desk.survey.entered()}
+          is_picked={desk.report.picks[at]}
+        />
       }
     </div>
     <div class="rails" style.--from="0" style.--to={@end - start}></div>
