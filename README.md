@@ -17,7 +17,7 @@ been tried in Chromium. Its starting limits are examples, and aren't any railroa
 2. Pick a brush, and click or drag: **Sound**, **Worn**, **Failed**, **Curve**, **Joint**, or
    **Locked** for ties that can't be replaced, as under a crossing. To copy from a notebook, type
    S, W or F for each tie. Undo takes back a letter and returns to its tie, and a letter past the
-   last tie is refused. `?` lists the keys.
+   last tie is refused. `?` lists the keys. **Pin**, or P, puts a tie on the list.
 3. Enter your limits. Breaches are highlighted as you paint, and a blue dot marks each tie to
    replace. **After the work** shows the track as it will be.
 4. **Print list** prints the marks bundle by bundle, with the limits and anything that can't be met.
@@ -48,6 +48,40 @@ Many inspectors paint only the bad ties, so a survey remembers how far it has be
 
 **The page can't know that a tie was skipped** before the furthest one painted. Such a tie counts as
 entered and sound, so one stray click on the last tie enters the whole track. Undo takes that back.
+
+## Pins
+
+A pin says that a tie is to be replaced, whether or not a limit calls for it.
+
+- A stroke of **Pin** pins each worn or failed tie that it spans and that isn't locked. One that
+  begins on a pinned tie unpins all that it spans. P does this at the cursor, and steps on.
+- A stroke or key that changes no pin says which ties can be pinned. P still steps on. Pinning enters
+  no ties.
+- Painting a pinned tie Sound, or locking it, removes its pin in the same step. Other painting keeps
+  it. A file with a pin on a sound or locked tie is refused.
+- The list has every pinned tie, and then the fewest others that clear the limits, so a pin can take
+  another tie off it. Bundles are placed for the whole list.
+- Pins never change the breaches found, or what can't be met.
+
+## Spares
+
+With **Use spares on failed ties** on, the list and the drops are first worked out as if it were off.
+Then each bundle in turn, from bundle 1, gives its spares to **extras**: failed ties that aren't
+locked or listed, within the longest carry of its drop.
+
+- The crew walks the list once, so an extra lies after every mark of the bundle before, including its
+  extras, and before every mark of the next.
+- Ties with a joint on them go first. Among equals, it takes those on a curve, then the nearest to
+  the drop, then the lower number. Spares with no such tie stay spare.
+- Using spares never adds or moves a bundle, takes a tie off the list, overdraws a bundle, or exceeds
+  the longest carry. No limit depends on an extra, so a crew that's short of time may skip it.
+- Extras are marks. They count in the figures, in each bundle's ties used, range and carry, and in
+  **After the work**. Pinning an extra makes it an ordinary pin.
+
+The track, the line that describes a tie, the marking list, the printout and the spreadsheet all say
+which marks are pinned or extra, and the second figure counts them. Pins and the checkbox are saved,
+undone and shared between tabs with the rest of the survey. The box starts off, and **New survey**
+keeps it. A survey from before there were pins has none, and the box off.
 
 ## How it reads the brief
 
