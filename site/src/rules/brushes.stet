@@ -68,11 +68,12 @@ spec fn Brush.has_painted(self, tie: Tie, before: Tie, first: Tie) -> Bool {
 
 fn Brush.painted(self, tie: Tie, first: Tie) -> Tie {
   match self {
-    :sound => Tie { ..tie, condition: :sound }
+    :sound => tie.made_sound()
     :worn => Tie { ..tie, condition: :worn }
     :failed => Tie { ..tie, condition: :failed }
     :curve => Tie { ..tie, is_curve: not first.is_curve }
     :joint => Tie { ..tie, has_joint: not tie.has_joint }
-    :locked => Tie { ..tie, is_locked: not first.is_locked }
+    :locked if first.is_locked => Tie { ..tie, is_locked: false }
+    :locked => Tie { ..tie, is_locked: true, is_pinned: false }
   }
 }

@@ -105,6 +105,21 @@ fn random_survey(edit rng: random.Rng, longest: Int) -> Survey {
   Survey { name: "", ties, limits, bundle_size: 1 + rng.below(4), longest_carry: rng.below(12) }
 }
 
+fn with_random_pins(take survey: Survey, edit rng: random.Rng) -> Survey {
+  for at in 0..survey.ties.size {
+    if can_be_replaced(survey.ties[at]) and rng.below(4) == 0 { survey.ties[at].is_pinned = true }
+  }
+
+  survey
+}
+
+test "pins change neither the breaches found nor what can't be met" (seed: u32) {
+  var rng = random.new(seed)
+  survey = random_survey(edit rng, 30)
+  (plain, pinned) = (report_for(survey), report_for(with_random_pins(survey, edit rng)))
+  expect pinned.findings == plain.findings and pinned.unmet == plain.unmet
+}
+
 test "the findings read as the model's do, before the work and after it" (seed: u32) {
   var rng = random.new(seed)
   survey = random_survey(edit rng, 30)
@@ -161,10 +176,15 @@ test "locked ties are blamed just where new ties throughout would clear the find
 
 fn can_be_replaced(tie: Tie) -> Bool { tie.condition != :sound and not tie.is_locked }
 
-// The ties used, and then the failed ones left. It's none if a breach is left that could be helped.
+// The ties used, and then the failed ones left. It's none if a pin is left, or a breach that could
+// be helped.
 fn cost(list: [Size], survey: Survey) -> (Int, Int)? {
   var after: List<Tie> = copy survey.ties
-  for at in list { after[at].condition = :sound }
+  for at in list {
+    after[at] = Tie { ..after[at], condition: :sound, is_pinned: false }
+  }
+
+  if after.any(tie => tie.is_pinned) { return none }
   left = all_breaches(after, survey.limits)
   if left.any(it => after[it.from..it.to].any(can_be_replaced)) { return none }
   (list.size, after.count(tie => tie.condition == :failed))
@@ -173,7 +193,8 @@ fn cost(list: [Size], survey: Survey) -> (Int, Int)? {
 test "of all the lists for a small track, the model finds none better" (seed: u32) {
   set_time_limit(120s)
   var rng = random.new(seed)
-  survey = random_survey(edit rng, 10)
+  plain = random_survey(edit rng, 10)
+  survey = each(plain, with_random_pins(plain, edit rng))
   var rivals: List<List<Size>> = [[]]
   for at, tie in survey.ties {
     if can_be_replaced(tie) { rivals.append(rivals.map(rival => rival + [at])) }

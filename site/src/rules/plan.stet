@@ -9,25 +9,30 @@ pub fn renewed(ties: [Tie], picks: [Bool]) -> List<Tie> {
   require picks.size == ties.size
   claim result.size == ties.size
   claim every at in 0..ties.size {
-    result[at] == if picks[at] { Tie { ..ties[at], condition: :sound } } else { ties[at] }
+    result[at]
+      == if picks[at] { Tie { ..ties[at], condition: :sound, is_pinned: false } } else { ties[at] }
   }
 
-  List.filled_by(ties.size, at => if picks[at] {
-    Tie { ..ties[at], condition: :sound }
-  } else {
-    ties[at]
-  })
+  List.filled_by(ties.size, at => if picks[at] { ties[at].made_sound() } else { ties[at] })
 }
 
-// A choice does the job if it leaves sound and locked ties alone, and every check either passes
-// afterward, or has had all the ties replaced that can be.
+// A choice does the job if it has the pinned ties and leaves sound and locked ones alone, and every
+// check either passes afterward, or has had all the ties replaced that can be.
 pub spec fn does_the_job(picks: [Bool], ties: [Tie], checks: [Check]) -> Bool {
-  is_allowed(picks, ties) and every check in checks { does_its_best(picks, ties, check) }
+  is_allowed(picks, ties)
+    and has_pins(picks, ties)
+    and every check in checks { does_its_best(picks, ties, check) }
 }
 
 pub spec fn is_allowed(picks: [Bool], ties: [Tie]) -> Bool {
   picks.size == ties.size and every at in 0..ties.size {
     if picks[at] { ties[at].condition != :sound and not ties[at].is_locked }
+  }
+}
+
+pub spec fn has_pins(picks: [Bool], ties: [Tie]) -> Bool {
+  picks.size == ties.size and every at in 0..ties.size {
+    if ties[at].is_pinned { picks[at] }
   }
 }
 
@@ -73,7 +78,7 @@ fn demands_of(ties: [Tie], open: [Bool], checks: [Check]) -> List<Demand> {
     is_cover(picks, open, result) == does_the_job(picks, ties, checks)
   }
 
-  var demands = List<Demand>()
+  var demands = pin_demands(ties)
   for done, check in checks {
     invariant every picks: List<Bool> {
       is_cover(picks, open, demands) == does_the_job(picks, ties, checks[..done])
@@ -81,6 +86,22 @@ fn demands_of(ties: [Tie], open: [Bool], checks: [Check]) -> List<Demand> {
 
     demand = demand_of(ties, open, check)
     if demand.picks > 0 { demands.push(demand) }
+  }
+
+  demands
+}
+
+// A pin is a range of one tie that demands a pick.
+fn pin_demands(ties: [Tie]) -> List<Demand> {
+  claim every picks: List<Bool> {
+    if picks.size == ties.size {
+      (every demand in result { meets(picks, demand) }) == has_pins(picks, ties)
+    }
+  }
+
+  var demands = List<Demand>()
+  for at, tie in ties {
+    if tie.is_pinned { demands.push(Demand { from: at, to: at + 1, picks: 1 }) }
   }
 
   demands

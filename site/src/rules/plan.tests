@@ -36,6 +36,17 @@ test "a worn tie is replaced where it does the work of two failed ones" {
   expect chosen(sketch("...FwwwF...", joints: "    j j")) == ".....x....."
 }
 
+test "a pin takes the place of the tie that would have been picked" {
+  expect chosen(sketch("...FFF....")) == ".....x...."
+  expect chosen(sketch("...FFF....", pins: "   p")) == "...x......"
+}
+
+test "a pin that clears no limit is picked as well" {
+  expect chosen(sketch("...FFFFF......w.....", pins: "              p")) == ".....x........x....."
+  both = chosen(sketch("...FFFFF......w.....", pins: "   p          p"))
+  expect both is "...x.x........x....." | "...x..x.......x....."
+}
+
 fn random_standard(edit rng: random.Rng) -> Standard {
   Standard {
     failed_in_row: rng.below(4),

@@ -4,7 +4,7 @@ import ./checks { Check, Rule, all_checks, breaches }
 import ./findings { Finding, is_tight, sums_up }
 import ./limits { Limits }
 import ./lists { Delivery, Mark }
-import ./plan { does_the_job, is_allowed, is_exhausted, renewed }
+import ./plan { does_the_job, has_pins, is_allowed, is_exhausted, renewed }
 import ./report { Report, report_for }
 import ./survey { Survey }
 import ./track { Tie }
@@ -80,10 +80,11 @@ pub proof fn gives_up_on_no_tie(survey: Survey, report: Report, finding: Finding
   prove every check in left { is_exhausted(report.picks, survey.ties, check) }
 }
 
-// The list is no longer than any other that leaves a breach only where nothing more can be done.
+// The list is no longer than any other that has the pins, and leaves a breach only where nothing
+// more can be done.
 pub proof fn wastes_no_tie(survey: Survey, report: Report, rival: List<Bool>) {
   require report_for(survey) returns _ and report_for(survey) == report
-  require is_allowed(rival, survey.ties)
+  require is_allowed(rival, survey.ties) and has_pins(rival, survey.ties)
   require every breach: Check {
     if is_real(survey.ties, renewed(survey.ties, rival), survey.limits, breach) {
       is_exhausted(rival, survey.ties, breach)

@@ -4,12 +4,19 @@ import ./track { Condition, Tie }
 
 // In `conditions`, "." is sound, "w" is worn and "F" is failed. The other lines mark a tie with any
 // character but a space.
-pub fn sketch(conditions: Str, curves: Str = "", joints: Str = "", locks: Str = "") -> List<Tie> {
+pub fn sketch(
+  conditions: Str,
+  curves: Str = "",
+  joints: Str = "",
+  locks: Str = "",
+  pins: Str = "",
+) -> List<Tie> {
   List.filled_by(conditions.size, at => Tie {
     condition: condition_of(conditions[at]),
     is_curve: is_marked(curves, at),
     has_joint: is_marked(joints, at),
     is_locked: is_marked(locks, at),
+    is_pinned: is_marked(pins, at),
   })
 }
 

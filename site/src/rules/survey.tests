@@ -33,3 +33,14 @@ test "a survey from before the page kept track is fully entered" {
   expect json.decode_strict<Survey>(`{"name":"","ties":[{},{"condition":"worn"},{}]}`).entered()
     == 3
 }
+
+test "a survey from before there were pins has none" {
+  older = `{"name":"","ties":[{"condition":"failed","is_curve":false,"has_joint":true,"is_locked":false}]}`
+  expect json.decode_strict<Survey>(older).ties == sketch("F", joints: "j")
+}
+
+test "a pin is read only on a worn or failed tie that isn't locked" {
+  (condition, is_locked) = (each("sound", "worn", "failed"), each(false, true))
+  text = `{"condition":"` + "{condition}\",\"is_locked\":{is_locked}," + `"is_pinned":true}`
+  expect (json.try_decode<Tie>(text) is none) == (condition == "sound" or is_locked)
+}

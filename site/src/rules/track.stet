@@ -16,11 +16,16 @@ pub data Tie {
   has_joint: Bool = false,
   // A locked tie can't be replaced in this job, as when it's under a road crossing.
   is_locked: Bool = false,
-}
+  // A pinned tie is to be replaced, whether or not a limit calls for it.
+  is_pinned: Bool = false,
+} where not is_pinned or (condition != :sound and not is_locked)
 
 pub Tie is Json
 
 pub fn Tie.is_replaceable(self) -> Bool { @condition != :sound and not @is_locked }
+
+// A sound tie has no need of a pin.
+pub fn Tie.made_sound(self) -> Tie { Tie { ..self, condition: :sound, is_pinned: false } }
 
 // The unbroken ranges of ties that pass a test, such as a track's curves.
 pub fn runs_of(ties: [Tie], is_in: fn(Tie) -> Bool) -> List<(Size, Size)> {
