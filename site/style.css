@@ -9,6 +9,7 @@
   --failed: light-dark(#d5301f, #f2553f);
   --new: light-dark(#2f9e5b, #3fb970);
   --paint: light-dark(#0f74e8, #3d96ff);
+  --pin: #14171a;
   --bundle: #1f7d46;
   --ballast: light-dark(#ebe6de, #2c2925);
   --steel: light-dark(#b4bcc4, #aab2ba);
@@ -33,6 +34,7 @@
 
 /* These are small copies of the marks on the track, for the key and the lists. */
 .sign { display: inline-block; flex: none; box-sizing: border-box; width: 20px; height: 13px }
+.for-pin::before { content: ""; display: block; width: 9px; height: 9px; margin: 2px auto; rotate: 45deg; background: var(--pin); box-shadow: 0 0 0 1.5px #fff }
 .for-row-breach { border: 2px solid var(--breach); border-radius: 3px; background: #ff3b3026 }
 .for-stretch-breach { border-top: 2px solid var(--breach); border-radius: 0 0 4px 4px; background: var(--breach-bed) }
 .for-joint-breach { border: 2px solid var(--joint-breach); border-radius: 7px }

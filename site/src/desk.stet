@@ -1,6 +1,7 @@
 // The survey that's open, what follows from it, and every way to change it.
 import router
 import storage
+import widgets/toasts
 import extra/undo { History }
 import ./rules/brushes { Brush, Stroke }
 import ./rules/report { report_for }
@@ -75,7 +76,7 @@ pub fn move_cursor(ties: Int) {
 pub fn paint_at_cursor(brush: Brush) {
   at = @cursor
   take_step(it => {
-    it.survey = it.survey.painted(Stroke { brush, began: at, ended: at })
+    paint(edit it.survey, Stroke { brush, began: at, ended: at })
     if brush != :joint { it.place = at + 1 }
   })
 }
@@ -88,7 +89,22 @@ pub fn extend_stroke(to: Size) {
 
 pub fn finish_stroke() {
   drawn = @stroke else return
-  change(it => it = it.painted(drawn))
+  change(it => paint(edit it, drawn))
+}
+
+fn paint(edit changed: Survey, drawn: Stroke) {
+  painted = changed.painted(drawn)
+  if drawn.brush == :pin and painted == changed { explain_pins() }
+  changed = painted
+}
+
+// However many ties are tried, one message shows at a time.
+action explain_pins() {
+  skip if running
+
+  duration = 5s
+  toasts.show("Only a worn or failed tie that isn't locked can be pinned.", duration: duration)
+  await sleep(duration)
 }
 
 pub fn cancel_stroke() { @stroke = none }

@@ -28,6 +28,7 @@ const track_commands: List<Command<Action>> = [
   Command { id: :paint(:failed), label: "Paint failed, and step on", keys: "f" },
   Command { id: :paint(:curve), label: "Curve on or off, and step on", keys: "c" },
   Command { id: :paint(:locked), label: "Lock or unlock, and step on", keys: "l" },
+  Command { id: :paint(:pin), label: "Pin or unpin, and step on", keys: "p" },
   Command { id: :paint(:joint), label: "Joint on or off", keys: "j" },
   Command { id: :step(1), label: "Next tie", keys: "right" },
   Command { id: :step(-1), label: "Previous tie", keys: "left" },

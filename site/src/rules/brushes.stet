@@ -8,6 +8,7 @@ pub table Brush | label: Str {
   curve         | "Curve"
   joint         | "Joint"
   locked        | "Locked"
+  pin           | "Pin"
 }
 
 // A stroke covers every tie between where it began and where it ended, in either direction, so
@@ -22,7 +23,7 @@ fn Stroke.covers(self, at: Int) -> Bool {
   if @brush == :joint { at == @ended } else { min(@began, @ended) <= at <= max(@began, @ended) }
 }
 
-// A curve or a lock is rubbed out by a stroke that begins on one.
+// A curve, a lock or a pin is rubbed out by a stroke that begins on one.
 pub fn Stroke.applied_to(self, ties: [Tie]) -> List<Tie> {
   claim result.size == ties.size
   claim every at in 0..ties.size { @covers(at) or result[at] == ties[at] }
@@ -30,12 +31,19 @@ pub fn Stroke.applied_to(self, ties: [Tie]) -> List<Tie> {
     if @began < ties.size and @covers(at) { @brush.has_painted(result[at], ties[at], ties[@began]) }
   }
 
-  // Marking a curve, a joint or a lock never hides a bad tie, and no brush rubs out another's mark.
+  // No mark hides a bad tie, and no brush rubs out another's curve, joint or lock.
   claim every at, tie in ties {
     (@brush is :sound | :worn | :failed or result[at].condition == tie.condition)
       and (@brush == :curve or result[at].is_curve == tie.is_curve)
       and (@brush == :joint or result[at].has_joint == tie.has_joint)
       and (@brush == :locked or result[at].is_locked == tie.is_locked)
+  }
+
+  // No other brush makes a pin, and one is lost just when its tie becomes sound or locked.
+  claim every at, tie in ties {
+    @brush == :pin
+      or result[at].is_pinned
+        == (tie.is_pinned and result[at].condition != :sound and not result[at].is_locked)
   }
 
   first = ties.get(@began) else return ties
@@ -51,7 +59,7 @@ pub fn Stroke.ties_entered(self, length: Size) -> Size {
   if @began >= length { return 0 }
   match @brush {
     :sound | :worn | :failed => min(max(@began, @ended) + 1, length)
-    :curve | :joint | :locked => 0
+    :curve | :joint | :locked | :pin => 0
   }
 }
 
@@ -63,6 +71,8 @@ spec fn Brush.has_painted(self, tie: Tie, before: Tie, first: Tie) -> Bool {
     :curve => tie.is_curve != first.is_curve
     :joint => tie.has_joint != before.has_joint
     :locked => tie.is_locked != first.is_locked
+    :pin =>
+      tie.is_pinned == (not first.is_pinned and before.condition != :sound and not before.is_locked)
   }
 }
 
@@ -75,5 +85,6 @@ fn Brush.painted(self, tie: Tie, first: Tie) -> Tie {
     :joint => Tie { ..tie, has_joint: not tie.has_joint }
     :locked if first.is_locked => Tie { ..tie, is_locked: false }
     :locked => Tie { ..tie, is_locked: true, is_pinned: false }
+    :pin => Tie { ..tie, is_pinned: not first.is_pinned and tie.is_replaceable() }
   }
 }

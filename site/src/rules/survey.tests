@@ -13,7 +13,7 @@ test "a survey is entered as far as a tick beside each tie says, and is saved th
     match made {
       :paint(brush, began, ended) => {
         survey = survey.painted(Stroke { brush, began, ended })
-        if brush is :curve | :joint | :locked or began >= ticks.size { continue }
+        if brush is :curve | :joint | :locked | :pin or began >= ticks.size { continue }
         for at in 0..ticks.size {
           if at <= began or at <= ended { ticks[at] = true }
         }

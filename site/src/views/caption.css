@@ -1,7 +1,7 @@
 .caption { display: flex; flex-wrap: wrap; justify-content: space-between; align-items: baseline; gap: 0 1rem; font-size: 0.8rem }
 p, li { margin: 0 }
 
-ul { display: grid; grid-auto-flow: column; grid-template-rows: repeat(4, auto); gap: 0.3rem; margin: 0; padding: 0 }
+ul { display: grid; grid-auto-flow: column; grid-template-rows: repeat(5, auto); gap: 0.3rem; margin: 0; padding: 0 }
 li { display: flex; align-items: center; gap: 0.5rem; font-size: 0.8rem }
 
 .for-pick { background: radial-gradient(circle, var(--paint) 5px, transparent 6px) }

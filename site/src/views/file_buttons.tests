@@ -60,6 +60,8 @@ test "a file that isn't a survey is refused" {
     `{"name":"","ties":[{}],"limit":{"stretch":9}}`,
     `{"name":"","ties":[{}],"ties_to_enter":2}`,
     `{"name":"","ties":[{"condition":"failed"}],"ties_to_enter":1}`,
+    `{"name":"","ties":[{"condition":"sound","is_pinned":true}]}`,
+    `{"name":"","ties":[{"condition":"failed","is_locked":true,"is_pinned":true}]}`,
   )
   tab = open_track(sketch("..F.."))
   choose_file(tab, text)

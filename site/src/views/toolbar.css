@@ -18,7 +18,9 @@
 .for-curve { width: 15px; height: 15px; border: solid var(--curve); border-width: 3px 3px 0 0; border-radius: 0 100% 0 0; background: var(--curve-bed) }
 .for-joint { width: 14px; border-block: 4px solid var(--joint-bar) }
 .for-locked { width: 14px; height: 15px; background: var(--planks) }
+.for-pin { width: 13px; height: 13px }
 
 @media (width < 600px) {
-  .brushes { display: grid; grid-template-columns: repeat(3, 1fr); width: 100% }
+  .brushes { display: grid; grid-template-columns: repeat(4, auto); width: 100% }
+  .brushes button { padding-inline: 0.3rem }
 }

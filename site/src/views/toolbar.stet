@@ -11,6 +11,7 @@ table tip_for(brush: Brush) -> Str {
   :curve  => "Drag to mark a curve. Start on one to rub it out"
   :joint  => "Click the tie nearest a rail joint. Click again to remove it"
   :locked => "Can't be replaced, as under a crossing. Start on one to unlock"
+  :pin    => "Put a worn or failed tie on the list. Start on a pin to unpin"
 }
 
 pub view Toolbar() {

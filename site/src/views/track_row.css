@@ -74,6 +74,8 @@
   box-shadow: 0 0 0 2px #fff, 0 1px 3px 2px #0006;
 }
 
+.pinned::after { border-radius: 0; rotate: 45deg; background: var(--pin) }
+
 .joint::before {
   content: "";
   position: absolute;

@@ -62,6 +62,7 @@ view Crosstie(number: Int, tie: Tie, is_entered: Bool, is_picked: Bool) {
     class.joint={tie.has_joint}
     class.locked={tie.is_locked}
     class.picked={is_picked and not @is_new}
+    class.pinned={tie.is_pinned and not @is_new}
     data-tie={number}
   ></div>
 }

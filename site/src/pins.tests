@@ -1,0 +1,76 @@
+// Pinning ties to the list.
+import test_tabs { BrowserTab, css }
+import ./pages { drawn, enter, figures, open_track, paint, ties_under }
+import ./rules/sketch { sketch }
+
+with test_tabs
+
+const refusal = "Only a worn or failed tie that isn't locked can be pinned."
+
+fn refusals(tab: BrowserTab) -> Int { tab.count(css(".toast"), showing: refusal) }
+
+test "a pin takes another tie off the list, until it's undone" {
+  tab = open_track(sketch("...FFF...."))
+  expect drawn(tab, "picked") == [6]
+  paint(tab, "Pin", 4, 4)
+  expect drawn(tab, "picked") == [4] and drawn(tab, "pinned") == [4]
+  expect figures(tab) == "1 1 1 0" and tab.is_visible("Pinned tie")
+  tab.click("After the work")
+  expect drawn(tab, "new") == [4] and drawn(tab, "pinned") == []
+  tab.click("As found")
+  tab.click("Undo")
+  expect drawn(tab, "picked") == [6] and drawn(tab, "pinned") == []
+}
+
+test "a stroke pins the ties that it can, and a tie that's made sound or locked loses its pin" {
+  set_time_limit(120s)
+  tab = open_track(sketch(".wF.FF.F..", locks: "     L"))
+  paint(tab, "Pin", 1, 10)
+  expect drawn(tab, "pinned") == [2, 3, 5, 8]
+  paint(tab, "Failed", 2, 2)
+  paint(tab, "Sound", 3, 3)
+  paint(tab, "Locked", 5, 5)
+  expect drawn(tab, "pinned") == [2, 8]
+  tab.click("Undo")
+  expect drawn(tab, "pinned") == [2, 5, 8] and drawn(tab, "locked") == [6]
+  paint(tab, "Pin", 8, 1)
+  expect drawn(tab, "pinned") == [] and refusals(tab) == 0
+
+  before = tab.stored(:unsent, "survey")
+  paint(tab, "Pin", 1, 1)
+  expect refusals(tab) == 1 and tab.stored(:unsent, "survey") == before
+
+  // It wasn't a step, so Undo takes back the stroke before it.
+  tab.click("Undo")
+  expect drawn(tab, "pinned") == [2, 5, 8]
+}
+
+test "a curve, a joint, wear and unlocking all keep a pin" {
+  tab = open_track(sketch(".FF.", locks: " L", pins: "  p"))
+  for brush in ["Curve", "Joint", "Worn", "Locked"] { paint(tab, brush, 2, 3) }
+  expect drawn(tab, "pinned") == [3] and drawn(tab, "locked") == []
+}
+
+test "a stroke that finds every tie that it could pin already pinned says so too" {
+  tab = open_track(sketch(".F..", pins: " p"))
+  paint(tab, "Pin", 1, 4)
+  expect drawn(tab, "pinned") == [2] and refusals(tab) == 1 and tab.is_disabled("Undo")
+}
+
+test "P pins or unpins and steps on, even from a tie that it can't pin" {
+  tab = open_track(sketch("wF.FF.", locks: "   L", pins: " p"))
+  for key in ["p", "shift+p"] { tab.press(key) }
+  expect drawn(tab, "pinned") == [1] and refusals(tab) == 0
+  for _ in 0..3 { tab.press("p") }
+  expect drawn(tab, "pinned") == [1, 5] and ties_under(tab, ".cursor") == (6, 6)
+  expect refusals(tab) == 1
+  tab.press("ctrl+z")
+  expect drawn(tab, "pinned") == [1] and ties_under(tab, ".cursor") == (5, 5)
+}
+
+test "pinning enters no ties" {
+  tab = open_track(sketch("..F."))
+  enter(tab, "Number of ties", "8")
+  paint(tab, "Pin", 1, 8)
+  expect drawn(tab, "pinned") == [3] and drawn(tab, "not-entered") == [5, 6, 7, 8]
+}
