@@ -10,6 +10,10 @@ with test_tabs
 // What one of the three tells its reader, in the printout's words.
 data Account { unmet: List<Text> = [], bundles: List<Text> = [] }
 
+fn printed(tie: Str, condition: Str, feet: Str, note: Str) -> Text {
+  "{tie} {condition}, {feet} ft{if note == "" { "" } else { ", " }}{note}".lower_ascii()
+}
+
 fn on_screen(tab: BrowserTab) -> Account {
   tab.click("Breaches")
   var account = Account { unmet: tab.texts(css("main .unmet-list :is(button, p)")) }
@@ -20,9 +24,9 @@ fn on_screen(tab: BrowserTab) -> Account {
     [bundle, at, feet, _, used, spare, _] = drop else continue
     account.bundles.push("Bundle {bundle}: drop at tie {at}, {feet} ft")
     account.bundles.push("{used} to use, {spare} spare")
-    for mark in marks.chunks(6) {
+    for mark in marks.chunks(7) {
       if mark[5] == bundle {
-        account.bundles.push("{mark[0]} {mark[2].lower_ascii()}, {mark[1]} ft")
+        account.bundles.push(printed(mark[0], mark[2], mark[1], mark[6]))
       }
     }
   }
@@ -53,8 +57,8 @@ fn in_spreadsheet(tab: BrowserTab) -> Account {
         account.bundles.extend(["Bundle {bundle}: drop at tie {at}, {feet} ft", note])
         dropped = bundle
       }
-      ["Replace", at, "", feet, condition, _, _, bundle, ""] if bundle == dropped =>
-        account.bundles.push("{at} {condition.lower_ascii()}, {feet} ft")
+      ["Replace", at, "", feet, condition, _, _, bundle, note] if bundle == dropped =>
+        account.bundles.push(printed(at, condition, feet, note))
       else => account.bundles.push("a stray row: {row.join(",")}")
     }
   }
@@ -63,7 +67,7 @@ fn in_spreadsheet(tab: BrowserTab) -> Account {
 }
 
 // About two thirds of its ties are bad, and half are locked. A rotten crossing is put somewhere
-// on it, so that there's always a limit that can't be met.
+// on it, so that there's always a limit that can't be met. Some of the ties are pinned.
 fn drawn_track(seed: Int) -> List<Tie> {
   var rng = random.new(seed)
   var ties = List.filled_by(40, at => Tie {
@@ -75,6 +79,7 @@ fn drawn_track(seed: Int) -> List<Tie> {
 
   crossing = rng.below(38)
   for at in crossing..crossing + 3 { ties[at] = Tie { condition: :failed, is_locked: true } }
+  for at in 0..40 by 4 { ties[at].is_pinned = ties[at].is_replaceable() }
   ties
 }
 

@@ -74,6 +74,14 @@ pub fn enter(tab: BrowserTab, field: Str, text: Str) {
 // The breaches, the ties to replace, the bundles and the limits that can't be met.
 pub fn figures(tab: BrowserTab) -> Text { tab.texts(css("main .figure")).join(" ") }
 
+// The printout's bundles, each with its usage and then its marks.
+pub fn printed_bundles(tab: BrowserTab) -> List<Text> {
+  tab.set_printing(true)
+  lines = tab.texts(css(".bundle :is(span, li)"))
+  tab.set_printing(false)
+  lines
+}
+
 // Saves the spreadsheet, and returns its text.
 pub fn save_spreadsheet(tab: BrowserTab) -> Text {
   tab.click("Save")

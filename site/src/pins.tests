@@ -1,6 +1,8 @@
 // Pinning ties to the list.
 import test_tabs { BrowserTab, css }
-import ./pages { drawn, enter, figures, open_track, paint, ties_under }
+import ./pages {
+  drawn, enter, figures, open_track, paint, printed_bundles, spreadsheet_rows, ties_under,
+}
 import ./rules/sketch { sketch }
 
 with test_tabs
@@ -73,4 +75,30 @@ test "pinning enters no ties" {
   enter(tab, "Number of ties", "8")
   paint(tab, "Pin", 1, 8)
   expect drawn(tab, "pinned") == [3] and drawn(tab, "not-entered") == [5, 6, 7, 8]
+}
+
+test "a pinned mark says so in the caption, the figures, the lists and the printout" {
+  set_time_limit(120s)
+  tab = open_track(sketch("...FFF...."))
+  paint(tab, "Pin", 4, 4)
+  expect tab.is_visible("Tie 4 at 6 ft: failed, pinned. Replace it (failed in a row).")
+  expect tab.texts(css("main .listed .detail")) == ["1 failed, 0 worn, 1 pinned"]
+  expect printed_bundles(tab)[2..] == ["4 failed, 6 ft, pinned"]
+  expect spreadsheet_rows(tab) == [
+    `Drop,4,,6,,,,1,"1 to use, 15 spare"`,
+    "Replace,4,,6,Failed,Straight,Failed in a row,1,Pinned",
+  ]
+  tab.click("Marking list")
+  expect tab.texts(css("td")).join("|") == "4|6|Failed|Straight|Failed in a row|1|Pinned"
+}
+
+test "a pinned tie that's in no breach is part of none" {
+  tab = open_track(sketch("...FFFFF......w....."))
+  paint(tab, "Pin", 15, 15)
+  expect tab.is_visible("Tie 15 at 28 ft: worn, pinned. Replace it.")
+  expect spreadsheet_rows(tab) == [
+    `Drop,6,,10,,,,1,"2 to use, 14 spare"`,
+    `Replace,6,,10,Failed,Straight,"Failed in a row, Weak stretch",1,`,
+    "Replace,15,,28,Worn,Straight,,1,Pinned",
+  ]
 }

@@ -6,10 +6,31 @@ import ./findings { Finding }
 import ./report { Report }
 import ./survey { Survey, feet }
 
-// A line of the marking list.
-pub data Mark { tie: Int, feet: Int, condition: Text, track: Text, reasons: Text, bundle: Int }
+// A line of the marking list. Its note is empty unless the tie is pinned.
+pub data Mark {
+  tie: Int,
+  feet: Int,
+  condition: Text,
+  track: Text,
+  reasons: Text,
+  bundle: Int,
+  note: Text,
+}
 
 pub Mark is Fields
+
+// What's printed after a mark's number.
+pub fn Mark.details(self) -> Text {
+  "{@condition.lower_ascii()}, {@feet.with_commas()} ft{as_ending(@note)}"
+}
+
+fn note_at(survey: Survey, at: Size) -> Str {
+  if survey.ties[at].is_pinned { "Pinned" } else { "" }
+}
+
+fn as_ending(note: Str) -> Text {
+  if note.is_empty() { "" } else { ", {note.lower_ascii()}" }
+}
 
 pub fn marks(survey: Survey, report: Report) -> List<Mark> {
   claim result.map(mark => mark.tie - 1) == report.drops.flat_map(drop => drop.serves)
@@ -43,6 +64,7 @@ pub fn marks_for(bundle: Int, survey: Survey, report: Report) -> List<Mark> {
     track: if survey.ties[at].is_curve { "Curve" } else { "Straight" },
     reasons: breaches_at(report.findings, at),
     bundle,
+    note: note_at(survey, at),
   })
 }
 
@@ -53,6 +75,7 @@ spec fn is_true_mark(mark: Mark, survey: Survey, report: Report) -> Bool {
     and mark.feet == feet(at, survey.spacing)
     and mark.condition == survey.ties[at].condition.label
     and (mark.track == "Curve") == survey.ties[at].is_curve
+    and (mark.note == "Pinned") == survey.ties[at].is_pinned
     and 1 <= mark.bundle <= report.drops.size
     and report.drops[mark.bundle - 1].serves.has(at)
 }
@@ -77,7 +100,9 @@ pub fn describe_tie(survey: Survey, report: Report, at: Size) -> Text {
   if tie.has_joint { text.add(", at a joint") }
   if tie.is_locked { text.add(", locked") }
   if report.picks[at] {
-    text.add(". Replace it ({breaches_at(report.findings, at).lower_ascii()})")
+    text.add("{as_ending(note_at(survey, at))}. Replace it")
+    reasons = breaches_at(report.findings, at)
+    if not reasons.is_empty() { text.add(" ({reasons.lower_ascii()})") }
   }
 
   "{text}."

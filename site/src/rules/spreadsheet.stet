@@ -52,7 +52,7 @@ fn Row.cells(self, survey: Survey) -> List<Text> {
       it.track,
       it.reasons,
       "{it.bundle}",
-      "",
+      it.note,
     ]
   }
 }

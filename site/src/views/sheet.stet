@@ -37,7 +37,7 @@ view Bundle(delivery: Delivery, marks: [Mark]) {
     </h3>
     <ul>
       for mark in marks key mark.tie {
-        <li><b>"{mark.tie}"</b>" {mark.condition.lower_ascii()}, {mark.feet.with_commas()} ft"</li>
+        <li><b>"{mark.tie}"</b>" {mark.details()}"</li>
       }
     </ul>
   </section>

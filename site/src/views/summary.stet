@@ -4,6 +4,7 @@ import ../desk
 pub view Summary() {
   live listed = desk.report.list.size
   live failed = desk.report.list.count(at => desk.survey.ties[at].condition == :failed)
+  live pinned = desk.survey.ties.count(tie => tie.is_pinned)
   live dropped = desk.report.drops.size * desk.survey.bundle_size
   live unmet = desk.report.unmet.size
 
@@ -21,6 +22,7 @@ pub view Summary() {
     </Figure>
     <Figure label="Ties to replace" value={@listed} class="listed">
       "{@failed.with_commas()} failed, {(@listed - @failed).with_commas()} worn"
+      if @pinned > 0 { ", {@pinned.with_commas()} pinned" }
     </Figure>
     <Figure label="Bundles to drop" value={desk.report.drops.size} class="dropped">
       "{@dropped.with_noun("tie", "ties")}, {(@dropped - @listed).with_commas()} spare"

@@ -12,6 +12,7 @@ pub view MarkingList() {
     column("track", "Track", filter: true),
     column("reasons", "Part of"),
     column("bundle", "Bundle", numeric: true),
+    column("note", "Note"),
   ]
   live table =
     data_table.table(lists.marks(desk.survey, desk.report), mark => "{mark.tie}", @columns)

@@ -15,10 +15,10 @@ test "the marking list has each tie, where it is, why, and its bundle" {
   tab = open_track(track)
   enter(tab, "Ties in a bundle", "2")
   tab.click("Marking list")
-  expect tab.texts(css("td")).chunks(6).list().map(row => row.join("|")) == [
-    "6|10|Failed|Straight|Failed in a row, Weak stretch|1",
-    "12|22|Worn|Straight|Weak joint|1",
-    "19|36|Failed|Curve|Failed in a row|2",
+  expect tab.texts(css("td")).chunks(7).list().map(row => row.join("|")) == [
+    "6|10|Failed|Straight|Failed in a row, Weak stretch|1|",
+    "12|22|Worn|Straight|Weak joint|1|",
+    "19|36|Failed|Curve|Failed in a row|2|",
   ]
 }
 
