@@ -1,6 +1,7 @@
 // Compares whole reports with a slow model. The model is written from README.md, and calls none of
 // the code that it checks.
 import random
+import ./bundles { Drop }
 import ./checks { Rule }
 import ./limits { Limits, Standard }
 import ./lists
@@ -202,4 +203,60 @@ test "of all the lists for a small track, the model finds none better" (seed: u3
 
   expect cost(report_for(survey).list, survey)
     == rivals.filter_map(it => cost(it, survey)).sorted()[0]
+}
+
+fn goes_before(one: Int, other: Int, drop_at: Int, ties: [Tie]) -> Bool {
+  if ties[one].has_joint != ties[other].has_joint { return ties[one].has_joint }
+  if ties[one].is_curve != ties[other].is_curve { return ties[one].is_curve }
+  (near, far) = ((one - drop_at).abs(), (other - drop_at).abs())
+  if near != far { near < far } else { one < other }
+}
+
+// Hands out the spares one at a time, and looks over the whole track for each.
+fn spares_used(take drops: List<Drop>, survey: Survey) -> List<Drop> {
+  for index in 0..drops.size {
+    while drops[index].serves.size < survey.bundle_size {
+      var best: Size? = none
+      for at, tie in survey.ties {
+        hundredths = (Int(at) - drops[index].at).abs() * survey.spacing.units
+        if tie.condition != :failed or tie.is_locked { continue }
+        if hundredths > survey.longest_carry * 1200 or drops.any(it => it.serves.has(at)) {
+          continue
+        }
+
+        if index > 0 and drops[index - 1].serves.any(mark => mark > at) { continue }
+        if index + 1 < drops.size and drops[index + 1].serves.any(mark => mark < at) { continue }
+        if best is some(rival) and goes_before(rival, at, drops[index].at, survey.ties) { continue }
+        best = at
+      }
+
+      extra = best else break
+      drops[index].serves.push(extra)
+    }
+
+    drops[index].serves.sort()
+  }
+
+  drops
+}
+
+test "spares go where the model puts them, and change nothing else" (seed: u32) {
+  var rng = random.new(seed)
+  var survey = with_random_pins(random_survey(edit rng, 60), edit rng)
+
+  // Loose limits and larger bundles leave more failed ties, and more spares for them.
+  if rng.below(3) > 0 {
+    loose = Standard { failed_in_row: 5, sound_in_stretch: 0, sound_at_joint: 0 }
+    survey.limits = Limits { straight: loose, curve: loose }
+  }
+
+  survey.bundle_size = 1 + rng.below(8)
+  (off, on) = (report_for(survey), report_for(Survey { ..survey, uses_spares: true }))
+  expect on.drops == spares_used(off.drops, survey)
+  expect on.findings == off.findings and on.unmet == off.unmet
+  for at, tie in survey.ties {
+    is_marked = on.drops.any(drop => drop.serves.has(at))
+    expect on.is_extra(at) == (is_marked and not off.list.has(at)) and not off.is_extra(at)
+    expect on.after[at].condition == if is_marked { :sound } else { tie.condition }
+  }
 }

@@ -80,8 +80,8 @@ pub proof fn gives_up_on_no_tie(survey: Survey, report: Report, finding: Finding
   prove every check in left { is_exhausted(report.picks, survey.ties, check) }
 }
 
-// The list is no longer than any other that has the pins, and leaves a breach only where nothing
-// more can be done.
+// Extras aside, the list is no longer than any other that has the pins, and leaves a breach only
+// where nothing more can be done.
 pub proof fn wastes_no_tie(survey: Survey, report: Report, rival: List<Bool>) {
   require report_for(survey) returns _ and report_for(survey) == report
   require is_allowed(rival, survey.ties) and has_pins(rival, survey.ties)
@@ -91,7 +91,7 @@ pub proof fn wastes_no_tie(survey: Survey, report: Report, rival: List<Bool>) {
     }
   }
 
-  claim report.list.size <= rival.count(it => it)
+  claim report.required.count(it => it) <= rival.count(it => it)
 
   // A check that the rival fails is a real breach, so the rival has done all that it can for it.
   checks = all_checks(survey.ties, survey.limits)

@@ -5,11 +5,14 @@ import ./cover { tally }
 import ./favor
 import ./findings { Finding, gather, holds, includes, sums_up }
 import ./plan { choose, does_the_job, is_exhausted, renewed }
+import ./spares { with_extras }
 import ./survey { Survey }
 import ./track { Tie }
 
 pub data Report {
   findings: List<Finding>,
+  // These are the picks that the pins and the limits call for. Any others are extras.
+  required: List<Bool>,
   picks: List<Bool>,
   // The places of the picked ties, in walking order.
   list: List<Size>,
@@ -18,6 +21,8 @@ pub data Report {
   unmet: List<Finding>,
   drops: List<Drop>,
 }
+
+pub fn Report.is_extra(self, at: Size) -> Bool { @picks[at] and not @required[at] }
 
 pub fn report_for(survey: Survey) -> Report {
   spec limits = all_checks(survey.ties, survey.limits)
@@ -48,10 +53,15 @@ pub fn report_for(survey: Survey) -> Report {
   claim sums_up(result.findings, breaches(limits, survey.ties), survey.ties)
   claim sums_up(result.unmet, breaches(limits, result.after), result.after)
 
-  // The list has just the picked ties, and no shorter one would do.
+  // No limit or pin depends on an extra.
+  claim does_the_job(result.required, survey.ties, limits)
+
+  // The list has just the picked ties. Extras aside, no shorter one would do.
   claim is_list_of(result.list, result.picks)
   claim every rival: List<Bool> {
-    if does_the_job(rival, survey.ties, limits) { result.list.size <= rival.count(it => it) }
+    if does_the_job(rival, survey.ties, limits) {
+      result.required.count(it => it) <= rival.count(it => it)
+    }
   }
 
   // The bundles hold enough.
@@ -72,13 +82,18 @@ pub fn report_for(survey: Survey) -> Report {
   ]
 
   checks = all_checks(survey.ties, survey.limits)
-  picks = choose(survey.ties, checks)
-  list = places_of(picks)
+  required = choose(survey.ties, checks)
+  var drops = place_drops(places_of(required), survey.bundle_size, survey.carry())
+  if survey.uses_spares {
+    drops = with_extras(drops, survey.ties, required, survey.bundle_size, survey.carry())
+  }
+
+  list = drops.flat_map(drop => drop.serves)
+  picks = picks_of(list, survey.ties.size)
   after = renewed(survey.ties, picks)
   findings = gather(breaches(checks, survey.ties), survey.ties)
   unmet = gather(breaches(checks, after), after)
-  drops = place_drops(list, survey.bundle_size, survey.carry())
-  Report { findings, picks, list, after, unmet, drops }
+  Report { findings, required, picks, list, after, unmet, drops }
 }
 
 spec fn is_list_of(list: [Size], picks: [Bool]) -> Bool {
@@ -98,4 +113,10 @@ fn places_of(picks: [Bool]) -> List<Size> {
   }
 
   list
+}
+
+fn picks_of(list: [Size], length: Size) -> List<Bool> {
+  var picks = List.filled(length, false)
+  for at in list { picks[at] = true }
+  picks
 }

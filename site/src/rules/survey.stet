@@ -29,6 +29,8 @@ pub data Survey {
   bundle_size: BundleSize = 16,
   // No new tie is to be carried further than this from its bundle.
   longest_carry: Feet = 250,
+  // Whether the bundles' spare ties go to failed ones that aren't otherwise listed.
+  uses_spares: Bool = false,
   // This many ties at the far end aren't entered yet, and are counted as sound. A survey that was
   // saved without this field has none.
   ties_to_enter: Size = 0,
