@@ -27,6 +27,7 @@
   --failed-wood: linear-gradient(155deg, var(--failed) 45%, transparent 46% 54%, var(--failed) 55%);
   --new-wood: radial-gradient(circle, #fff 2.5px, var(--new) 3.5px);
   --planks: repeating-linear-gradient(light-dark(#39414bb0, #c5ccd4a0) 0 2px, transparent 2px 6.5px);
+  --plus: linear-gradient(var(--paint) 0 0) center / 10px 2px no-repeat, linear-gradient(var(--paint) 0 0) center / 2px 10px no-repeat;
 
   /* On a small screen, this is the height of the track and of the lists. */
   --list-height: 65dvh;

@@ -90,6 +90,7 @@ test "the screen, the printout and the spreadsheet name the same unmet limits, m
   enter(tab, "Ties in a bundle", "{seed}")
   enter(tab, "Straight: most failed in a row", "{seed % 3}")
   enter(tab, "Curve: least sound in a stretch", "{seed + 2}")
+  if seed > 2 { tab.click("Use spares on failed ties") }
   if seed % 2 == 0 { tab.click("After the work") }
 
   shown = on_screen(tab)

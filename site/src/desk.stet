@@ -28,6 +28,7 @@ pub var stroke: Stroke? = none
 
 pub live survey = if @stroke is some(stroke) { @saved.value.painted(stroke) } else { @saved.value }
 pub live report = report_for(@survey)
+pub live extra_count = @report.list.count(at => @report.is_extra(at))
 pub live curves = runs_of(@survey.ties, tie => tie.is_curve)
 
 // These count a stroke's ties as entered only once it ends. If the notice went sooner, the track

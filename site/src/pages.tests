@@ -16,7 +16,10 @@ pub table window_for(row_length: Int) -> Int {
 
 // Opens the page on a track whose ties are two feet apart.
 pub fn open_track(ties: [Tie], row_length: Int = 50) -> BrowserTab {
-  survey = Survey { name: "Test spur", ties, limits: small_limits, spacing: 24 }
+  open_survey(Survey { name: "Test spur", ties, limits: small_limits, spacing: 24 }, row_length: row_length)
+}
+
+pub fn open_survey(survey: Survey, row_length: Int = 50) -> BrowserTab {
   tab = open_blank_tab()
   tab.resize(window_for(row_length), 900)
   tab.store(:local, "survey", json.encode(survey))
@@ -69,6 +72,12 @@ pub fn paint(tab: BrowserTab, brush: Str, from: Int, to: Int, row_length: Int = 
 pub fn enter(tab: BrowserTab, field: Str, text: Str) {
   tab.type(field, text)
   tab.press("enter")
+}
+
+pub fn choose_file(tab: BrowserTab, text: Str) {
+  tab.add_file("other.json", "application/json", text.bytes)
+  tab.type(css("input[type=file]"), "other.json")
+  test_tabs.wait(1s)
 }
 
 // The breaches, the ties to replace, the bundles and the limits that can't be met.

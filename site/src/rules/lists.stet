@@ -6,7 +6,7 @@ import ./findings { Finding }
 import ./report { Report }
 import ./survey { Survey, feet }
 
-// A line of the marking list. Its note is empty unless the tie is pinned.
+// A line of the marking list. Its note is empty unless the tie is pinned or an extra.
 pub data Mark {
   tie: Int,
   feet: Int,
@@ -24,8 +24,8 @@ pub fn Mark.details(self) -> Text {
   "{@condition.lower_ascii()}, {@feet.with_commas()} ft{as_ending(@note)}"
 }
 
-fn note_at(survey: Survey, at: Size) -> Str {
-  if survey.ties[at].is_pinned { "Pinned" } else { "" }
+fn note_at(survey: Survey, report: Report, at: Size) -> Str {
+  if survey.ties[at].is_pinned { "Pinned" } else if report.is_extra(at) { "Extra" } else { "" }
 }
 
 fn as_ending(note: Str) -> Text {
@@ -64,7 +64,7 @@ pub fn marks_for(bundle: Int, survey: Survey, report: Report) -> List<Mark> {
     track: if survey.ties[at].is_curve { "Curve" } else { "Straight" },
     reasons: breaches_at(report.findings, at),
     bundle,
-    note: note_at(survey, at),
+    note: note_at(survey, report, at),
   })
 }
 
@@ -76,6 +76,7 @@ spec fn is_true_mark(mark: Mark, survey: Survey, report: Report) -> Bool {
     and mark.condition == survey.ties[at].condition.label
     and (mark.track == "Curve") == survey.ties[at].is_curve
     and (mark.note == "Pinned") == survey.ties[at].is_pinned
+    and (mark.note == "Extra") == (report.is_extra(at) and not survey.ties[at].is_pinned)
     and 1 <= mark.bundle <= report.drops.size
     and report.drops[mark.bundle - 1].serves.has(at)
 }
@@ -100,7 +101,7 @@ pub fn describe_tie(survey: Survey, report: Report, at: Size) -> Text {
   if tie.has_joint { text.add(", at a joint") }
   if tie.is_locked { text.add(", locked") }
   if report.picks[at] {
-    text.add("{as_ending(note_at(survey, at))}. Replace it")
+    text.add("{as_ending(note_at(survey, report, at))}. Replace it")
     reasons = breaches_at(report.findings, at)
     if not reasons.is_empty() { text.add(" ({reasons.lower_ascii()})") }
   }

@@ -20,6 +20,7 @@ pub view Key() {
   <ul>
     <li><span class="sign for-pick"></span>"Tie to replace"</li>
     <li><span class="sign for-pin"></span>"Pinned tie"</li>
+    <li><span class="sign for-extra"></span>"Extra, may be skipped"</li>
     <li><span class="sign for-new"></span>"New tie"</li>
     <li><span class="sign for-pale"></span>"Tie not entered"</li>
     <li><span class="sign for-drop"><Icon name={icons.layers}/></span>"Bundle drop"</li>

@@ -1,14 +1,8 @@
-import test_tabs { BrowserTab, css }
-import ../pages { drawn, enter, open_track, paint, spreadsheet_rows }
+import test_tabs { css }
+import ../pages { choose_file, drawn, enter, open_track, paint, spreadsheet_rows }
 import ../rules/sketch { sketch }
 
 with test_tabs
-
-fn choose_file(tab: BrowserTab, text: Str) {
-  tab.add_file("other.json", "application/json", text.bytes)
-  tab.type(css("input[type=file]"), "other.json")
-  test_tabs.wait(1s)
-}
 
 test "a saved file brings back the ties and the limits" {
   tab = open_track(sketch("..F.w", joints: "j"))

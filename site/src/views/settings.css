@@ -13,8 +13,9 @@ section { display: grid; align-content: start; gap: 0.45rem }
 h2 { margin: 0; font-size: 1rem }
 p { margin: 0; font-size: 0.78rem; line-height: 1.4 }
 label { display: flex; justify-content: space-between; align-items: center; font-weight: 400 }
-label input { width: 4rem }
-input { width: 100%; min-width: 0; padding-inline: 0.5rem 0.2rem; font-variant-numeric: tabular-nums }
+label [type="number"], label [inputmode] { width: 4rem }
+.choice { justify-content: start }
+input:where(:not([type="checkbox"])) { width: 100%; min-width: 0; padding-inline: 0.5rem 0.2rem; font-variant-numeric: tabular-nums }
 
 .standards { display: grid; grid-template: repeat(4, auto) / 1fr 4rem 4rem; gap: 0.4rem; margin-bottom: 0.3rem }
 .names, .standard { display: grid; grid-row: span 4; grid-template-rows: subgrid; align-items: center }

@@ -118,6 +118,14 @@ view Delivery() {
         on.change={desk.change(it => it.longest_carry = value)}
       />
     </label>
+    <label class="choice">
+      <input
+        type="checkbox"
+        checked={desk.survey.uses_spares}
+        on.change={desk.change(it => it.uses_spares = checked)}
+      />
+      "Use spares on failed ties"
+    </label>
   </section>
 }
 

@@ -18,6 +18,7 @@ pub view Sheet() {
       <p><b>"Straight: "</b>{in_words(desk.survey.limits, false)}</p>
       <p><b>"Curves: "</b>{in_words(desk.survey.limits, true)}</p>
       <p>"Feet are from tie 1, at {desk.survey.spacing} inches a tie."</p>
+      if desk.extra_count > 0 { <p>"Extras use up spare ties. No limit depends on them."</p> }
     </div>
     <UnmetList/>
     if desk.report.list.is_empty() { <p>"Nothing is to be marked."</p> }

@@ -23,6 +23,7 @@ pub view Summary() {
     <Figure label="Ties to replace" value={@listed} class="listed">
       "{@failed.with_commas()} failed, {(@listed - @failed).with_commas()} worn"
       if @pinned > 0 { ", {@pinned.with_commas()} pinned" }
+      if desk.extra_count > 0 { ", {desk.extra_count.with_commas()} extra" }
     </Figure>
     <Figure label="Bundles to drop" value={desk.report.drops.size} class="dropped">
       "{@dropped.with_noun("tie", "ties")}, {(@dropped - @listed).with_commas()} spare"

@@ -75,6 +75,7 @@
 }
 
 .pinned::after { border-radius: 0; rotate: 45deg; background: var(--pin) }
+.extra::after { width: 12px; height: 12px; border-radius: 2px; background: var(--plus), #fff; box-shadow: 0 0 0 1px #fff, 0 1px 3px 1px #0006 }
 
 .joint::before {
   content: "";

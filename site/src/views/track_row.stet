@@ -22,6 +22,7 @@ pub view TrackRow(start: Size, length: RowLength) {
           tie={desk.survey.ties[at]}
           is_entered={at < desk.survey.entered()}
           is_picked={desk.report.picks[at]}
+          is_extra={desk.report.is_extra(at)}
         />
       }
     </div>
@@ -53,7 +54,7 @@ pub view TrackRow(start: Size, length: RowLength) {
   </div>
 }
 
-view Crosstie(number: Int, tie: Tie, is_entered: Bool, is_picked: Bool) {
+view Crosstie(number: Int, tie: Tie, is_entered: Bool, is_picked: Bool, is_extra: Bool) {
   live is_new = is_picked and screen.shows_after
 
   <div
@@ -63,6 +64,7 @@ view Crosstie(number: Int, tie: Tie, is_entered: Bool, is_picked: Bool) {
     class.locked={tie.is_locked}
     class.picked={is_picked and not @is_new}
     class.pinned={tie.is_pinned and not @is_new}
+    class.extra={is_extra and not @is_new}
     data-tie={number}
   ></div>
 }
