@@ -1,7 +1,8 @@
 // Pinning ties to the list.
 import test_tabs { BrowserTab, css }
 import ./pages {
-  drawn, enter, figures, open_track, paint, printed_bundles, spreadsheet_rows, ties_under,
+  drawn, enter, figures, open_track, paint, point_at_tie, printed_bundles, spreadsheet_rows,
+  ties_under,
 }
 import ./rules/sketch { sketch }
 
@@ -101,4 +102,15 @@ test "a pinned tie that's in no breach is part of none" {
     `Replace,6,,10,Failed,Straight,"Failed in a row, Weak stretch",1,`,
     "Replace,15,,28,Worn,Straight,,1,Pinned",
   ]
+}
+
+test "the track stays under the pointer while a stroke makes the first pin" {
+  set_time_limit(120s)
+  row_length = each(20, 40, 50)
+  tab = open_track(sketch("FFF.".repeat(100)), row_length: row_length)
+  tab.click(css(".brushes button", text: "Pin"))
+  point_at_tie(tab, 1, row_length: row_length)
+  before = tab.bounding_box(css(".rows"))
+  tab.pointer_down()
+  expect tab.count(css(".tie.pinned")) == 1 and tab.bounding_box(css(".rows")) == before
 }

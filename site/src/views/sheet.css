@@ -13,6 +13,8 @@ h1 { flex: none }
 h3 { display: flex; justify-content: space-between; padding-top: 0.3rem; border-bottom: 1.5px solid; font-size: 10.5pt }
 h3 span + span { font-weight: 400 }
 ul { columns: 4; margin: 0.3rem 0 0; padding: 0; list-style: none; font-variant-numeric: tabular-nums }
+/* A mark that ends in "pinned" or "extra" is too long for a quarter of the page. */
+.printout:has(.has-notes) ul { columns: 3 }
 li { padding-block: 2px; white-space: nowrap }
 
 /* This is a box to tick once the tie has been marked. */

@@ -36,7 +36,7 @@ view Bundle(delivery: Delivery, marks: [Mark]) {
       </span>
       <span>{delivery.usage()}</span>
     </h3>
-    <ul>
+    <ul class.has-notes={marks.any(mark => not mark.note.is_empty())}>
       for mark in marks key mark.tie {
         <li><b>"{mark.tie}"</b>" {mark.details()}"</li>
       }

@@ -55,3 +55,15 @@ test "the printout and the spreadsheet put each mark under its own bundle" {
     "44 failed, 86 ft", "50 failed, 98 ft",
   ]
 }
+
+test "the longest marks fit their columns on a sheet of paper" {
+  set_time_limit(120s)
+  tab = open_track(
+    sketch(".".repeat(9988) + "F".repeat(12), pins: " ".repeat(9988) + "p".repeat(12))
+  )
+  enter(tab, "Tie spacing, inches", "60")
+  tab.resize(700, 900)
+  tab.set_printing(true)
+  expect tab.texts(css(".bundle li:last-child")) == ["10000 failed, 49,995 ft, pinned"]
+  expect not tab.overflows_horizontally(css(".bundle li:last-child"))
+}

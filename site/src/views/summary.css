@@ -4,12 +4,15 @@
 
 .summary { display: grid; grid-template-columns: repeat(4, 1fr); gap: 0.5rem; margin: 0 }
 
+/* There's always room for a line of notes, or the first pin would move the track under the pointer. */
 .summary > div {
   display: grid;
   grid-template-columns: auto 1fr;
+  align-content: center;
   align-items: center;
   column-gap: 0.65rem;
-  padding: 0.45rem 0.75rem;
+  min-height: 3.7rem;
+  padding: 0.2rem 0.75rem;
   border: 1px solid var(--border);
   border-radius: var(--radius);
   background: var(--card);
@@ -20,6 +23,7 @@ dt { font-weight: 600; color: var(--foreground) }
 dd { margin: 0 }
 .figure { grid-area: 1 / 1 / 3; font-size: 1.85rem; font-weight: 700; font-variant-numeric: tabular-nums }
 .detail { color: var(--muted-foreground); font-size: 0.78rem }
+.notes { display: block }
 
 .found .figure { color: var(--breach) }
 .listed .figure { color: var(--paint) }
@@ -32,7 +36,7 @@ dd { margin: 0 }
 }
 
 @media print, (width < 1200px) {
-  .summary > div { column-gap: 0.45rem; padding-inline: 0.5rem }
+  .summary > div { column-gap: 0.45rem; min-height: 3.3rem; padding-inline: 0.5rem }
   .figure { font-size: 1.35rem }
   dt { font-size: 0.8rem }
   .detail { font-size: 0.7rem }

@@ -5,6 +5,9 @@ pub view Summary() {
   live listed = desk.report.list.size
   live failed = desk.report.list.count(at => desk.survey.ties[at].condition == :failed)
   live pinned = desk.survey.ties.count(tie => tie.is_pinned)
+  live notes = [(@pinned, "pinned"), (desk.extra_count, "extra")]
+    .filter(it => it.0 > 0)
+    .map(((count, kind)) => "{count.with_commas()} {kind}")
   live dropped = desk.report.drops.size * desk.survey.bundle_size
   live unmet = desk.report.unmet.size
 
@@ -22,8 +25,7 @@ pub view Summary() {
     </Figure>
     <Figure label="Ties to replace" value={@listed} class="listed">
       "{@failed.with_commas()} failed, {(@listed - @failed).with_commas()} worn"
-      if @pinned > 0 { ", {@pinned.with_commas()} pinned" }
-      if desk.extra_count > 0 { ", {desk.extra_count.with_commas()} extra" }
+      if not @notes.is_empty() { ", " <span class="notes">{@notes.join(", ")}</span> }
     </Figure>
     <Figure label="Bundles to drop" value={desk.report.drops.size} class="dropped">
       "{@dropped.with_noun("tie", "ties")}, {(@dropped - @listed).with_commas()} spare"
