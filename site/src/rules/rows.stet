@@ -32,3 +32,29 @@ pub fn piece_of(from: Size, to: Size, row_start: Size, length: RowLength) -> Pie
 expect piece_of(18, 23, 0, 20) == Piece { from: 18, to: 20, began_earlier: false, goes_on: true }
 expect piece_of(18, 23, 20, 20) == Piece { from: 0, to: 3, began_earlier: true, goes_on: false }
 expect piece_of(18, 20, 20, 20) is none and piece_of(20, 22, 0, 20) is none
+
+// Finds a place in a piece for a word that's so many columns wide, clear of the ranges that are
+// taken. It's the first with room for the word, or else the widest, which may be empty.
+pub fn room_for(width: Int, piece: Piece, taken: [(Int, Int)]) -> (Int, Int) {
+  claim every column in result.0..result.1 {
+    piece.from <= column < piece.to and every range in taken { not (range.0 <= column < range.1) }
+  }
+
+  var best = (piece.from, piece.from), from = piece.from
+  for column in piece.from..piece.to {
+    if taken.any(range => range.0 <= column < range.1) {
+      from = column + 1
+    } else if best.1 - best.0 < column + 1 - from <= width {
+      best = (from, column + 1)
+    }
+  }
+
+  best
+}
+
+const whole_row = Piece { from: 0, to: 20, began_earlier: false, goes_on: false }
+
+expect room_for(4, whole_row, []) == (0, 4)
+expect room_for(4, whole_row, [(0, 2), (5, 10)]) == (10, 14)
+expect room_for(4, whole_row, [(1, 9), (12, 18)]) == (9, 12)
+expect room_for(4, whole_row, [(-2, 22)]) == (0, 0)

@@ -8,7 +8,7 @@
 }
 
 /* Each of these covers the columns from --from up to --to. */
-.ballast, .rails, .band, .cursor {
+.ballast, .rails, .band, .curve-name, .cursor {
   position: absolute;
   box-sizing: border-box;
   left: calc(var(--from) * var(--column));
@@ -24,14 +24,19 @@
   filter: drop-shadow(0 1px 0 #0009);
 }
 
-.curve { top: 3px; height: 79px; border-radius: 6px; background: var(--curve-bed); overflow: hidden }
+.curve { top: 3px; height: 79px; border-radius: 6px; background: var(--curve-bed) }
+.curve-name { top: 3px; container: curve-name / inline-size }
 
-.curve span {
-  margin-left: 3.4em;
+.curve-name span {
+  margin-left: 3px;
   color: var(--curve);
   font-weight: 700;
   letter-spacing: 0.08em;
   text-transform: uppercase;
+}
+
+@container curve-name (width < 47px) {
+  .curve-name span { display: none }
 }
 
 .tie-number {

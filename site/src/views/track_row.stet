@@ -1,19 +1,27 @@
 // One row of the track, seen from above.
 import icons { Icon }
 import ../desk
+import ../rules/bundles { Drop }
 import ../rules/findings { Finding }
-import ../rules/rows { Piece, RowLength, piece_of }
+import ../rules/rows { Piece, RowLength, piece_of, room_for }
 import ../rules/track { Tie }
 import ../screen
 
+// These are in columns, at their narrowest. A bundle's flag reaches so far to each side of its tie.
+const curve_name_width = 4
+const flag_reach = 2
+
 pub view TrackRow(start: Size, length: RowLength) {
   live end = min(start + length, desk.survey.ties.size)
+  live labeled = labeled_columns(start, @end, desk.report.drops)
 
   <div class="track-row">
     <div class="ballast" style.--from="0" style.--to={@end - start}></div>
     for (from, to) in desk.curves key from {
       piece = piece_of(from, to, start, length) else continue
-      <Band piece={piece} class="curve"><span>"Curve"</span></Band>
+      room = room_for(curve_name_width, piece, @labeled)
+      <Band piece={piece} class="curve"></Band>
+      <div class="curve-name" style.--from={room.0} style.--to={room.1}><span>"Curve"</span></div>
     }
     <div class="ties">
       for at in start..@end {
@@ -52,6 +60,21 @@ pub view TrackRow(start: Size, length: RowLength) {
       </span>
     }
   </div>
+}
+
+// The ranges of a row's columns that have a tie's number or a bundle's flag above them.
+fn labeled_columns(start: Int, end: Int, drops: [Drop]) -> List<(Int, Int)> {
+  var ranges = List<(Int, Int)>()
+  for at in start..end by 10 {
+    ranges.push((at - start, at - start + 1 + "{at + 1}".size / 2))
+  }
+
+  for drop in drops {
+    column = drop.at - start
+    if start <= drop.at < end { ranges.push((column - flag_reach, column + flag_reach + 1)) }
+  }
+
+  ranges
 }
 
 view Crosstie(number: Int, tie: Tie, is_entered: Bool, is_picked: Bool, is_extra: Bool) {

@@ -1,4 +1,4 @@
-import test_tabs { css }
+import test_tabs { BrowserTab, css }
 import ../pages { drawn, open_track, ties_in_row, ties_under, window_for }
 import ../rules/sketch { sketch }
 
@@ -86,4 +86,35 @@ test "painting follows the rows once the window has been resized" {
   tab.resize(window_for(20), 900)
   pages.paint(tab, "Failed", 20, 21, row_length: 20)
   expect drawn(tab, "failed") == [20, 21]
+}
+
+fn is_curve_name_covered(tab: BrowserTab) -> Bool {
+  labels = tab.bounding_boxes(css(".track-row :is(.drop, .tie-number)"))
+  tab.bounding_boxes(css(".curve-name span")).any(name => labels.any(it => it.overlaps(name)))
+}
+
+test "the word Curve and bundle 2's flag can both be read, at the sample's tie 154" {
+  set_time_limit(120s)
+  tab = test_tabs.open_tab("/")
+  for width in [360, 560, 1000, 1280, 1700] {
+    tab.resize(width, 1800)
+    row = ".track-row:has([data-tie='154'])"
+    expect tab.is_visible(css("{row} .curve-name span")) and tab.texts(css("{row} .drop")) == ["2"]
+    expect not is_curve_name_covered(tab)
+  }
+}
+
+test "the word Curve keeps clear of a flag, wherever on the curve that is" {
+  set_time_limit(120s)
+  tab = open_track(sketch("w".repeat(20), curves: "c".repeat(20)), row_length: 20)
+  pages.enter(tab, "Straight: least sound in a stretch", "0")
+  pages.enter(tab, "Curve: least sound in a stretch", "0")
+  tab.resize(360, 900)
+  tab.focus(css("#strip"))
+  for _ in 0..20 {
+    tab.press("p")
+    expect pages.figures(tab) == "0 1 1 0"
+    expect tab.is_visible(css(".curve-name span")) and not is_curve_name_covered(tab)
+    for key in ["ctrl+z", "right"] { tab.press(key) }
+  }
 }
