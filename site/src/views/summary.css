@@ -2,7 +2,7 @@
 .notice p { margin: 0 }
 .notice button { flex: none }
 
-.summary { display: grid; grid-template-columns: repeat(4, 1fr); gap: 0.5rem; margin: 0 }
+.summary { display: grid; grid-template-columns: 1fr 1.1fr 1fr 1fr; gap: 0.5rem; margin: 0 }
 
 /* There's always room for a line of notes, or the first pin would move the track under the pointer. */
 .summary > div {

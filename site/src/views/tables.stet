@@ -10,7 +10,7 @@ pub view MarkingList() {
     column("feet", "Feet", numeric: true),
     column("condition", "Condition", filter: true),
     column("track", "Track", filter: true),
-    column("reasons", "Part of"),
+    column("reasons", "Part of", cell_class: "wrap"),
     column("bundle", "Bundle", numeric: true),
     column("note", "Note"),
   ]

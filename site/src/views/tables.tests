@@ -51,3 +51,12 @@ test "empty lists say so" {
   tab.click("Bundles")
   expect tab.is_visible("No bundles are needed.")
 }
+
+test "a mark's note is in sight beside the longest reasons, in the narrowest window with a sidebar" {
+  tab = open_track(sketch("...FFFFF...", joints: "     j", pins: "     p"))
+  tab.resize(1000, 700)
+  tab.click("Marking list")
+  expect tab.is_visible("Failed in a row, Weak stretch, Weak joint")
+  (note, page) = (tab.bounding_box(css("td", text: "Pinned")), tab.bounding_box(css("main")))
+  expect note.x + note.width <= page.x + page.width
+}
