@@ -1,8 +1,8 @@
 // The survey that's open, what follows from it, and every way to change it.
 import router
 import storage
-import widgets/toasts
 import extra/undo { History }
+import widgets/toasts
 import ./rules/brushes { Brush, Stroke }
 import ./rules/report { report_for }
 import ./rules/sample { sample_survey }

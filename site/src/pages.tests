@@ -16,7 +16,10 @@ pub table window_for(row_length: Int) -> Int {
 
 // Opens the page on a track whose ties are two feet apart.
 pub fn open_track(ties: [Tie], row_length: Int = 50) -> BrowserTab {
-  open_survey(Survey { name: "Test spur", ties, limits: small_limits, spacing: 24 }, row_length: row_length)
+  open_survey(
+    Survey { name: "Test spur", ties, limits: small_limits, spacing: 24 },
+    row_length: row_length,
+  )
 }
 
 pub fn open_survey(survey: Survey, row_length: Int = 50) -> BrowserTab {

@@ -5,6 +5,10 @@ pub type BundleSize = Int where 1 <= it <= 200, "Enter a whole number from 1 to 
 // One bundle is dropped beside the tie `at`, and supplies the replacements for `serves`.
 pub data Drop { at: Size, serves: List<Size> }
 
+pub fn Drop.first(self) -> Size { @serves[0] }
+
+pub fn Drop.last(self) -> Size { @serves[@serves.size - 1] }
+
 pub spec fn is_ascending(list: [Size]) -> Bool {
   every later in 0..list.size {
     every earlier in 0..later { list[earlier] < list[later] }
@@ -13,8 +17,33 @@ pub spec fn is_ascending(list: [Size]) -> Bool {
 
 pub spec fn supplies(drops: [Drop], list: [Size], bundle_size: Int, carry: Int) -> Bool {
   // Each tie on the list comes from exactly one bundle.
-  drops.flat_map(drop => drop.serves) == list and every drop in drops {
-    1 <= drop.serves.size <= bundle_size and is_in_reach(drop, carry) and is_among_its_ties(drop)
+  drops.flat_map(drop => drop.serves) == list
+    and every drop in drops { is_workable(drop, bundle_size, carry) }
+}
+
+pub spec fn is_workable(drop: Drop, bundle_size: Int, carry: Int) -> Bool {
+  1 <= drop.serves.size <= bundle_size and is_in_reach(drop, carry) and is_among_its_ties(drop)
+}
+
+// The crew is done with one bundle's ties before it comes to the next one's.
+pub spec fn is_in_order(drops: [Drop]) -> Bool {
+  (every drop in drops { drop.serves.size > 0 and is_ascending(drop.serves) })
+    and every index in 1..drops.size { drops[index - 1].last() < drops[index].first() }
+}
+
+pub proof fn order_is_the_lists(drops: [Drop]) {
+  require every drop in drops { drop.serves.size > 0 }
+
+  spec list = drops.flat_map(drop => drop.serves)
+  claim is_in_order(drops) == is_ascending(list)
+  claim if drops.size > 0 {
+    list.size > 0 and list[list.size - 1] == drops[drops.size - 1].last()
+  }
+
+  if drops.size > 0 {
+    order_is_the_lists(drops[..drops.size - 1])
+    prove list
+      == drops[..drops.size - 1].flat_map(drop => drop.serves) + drops[drops.size - 1].serves
   }
 }
 
@@ -26,8 +55,8 @@ spec fn is_in_reach(drop: Drop, carry: Int) -> Bool {
   every tie in drop.serves { drop.at - carry <= tie <= drop.at + carry }
 }
 
-// Nothing is proved about `best_cuts`, so a bundle only follows it while it can hold and reach the
-// ties.
+// The cuts that `best_cuts` finds aren't proved, so a bundle only follows it while it can hold and
+// reach the ties.
 pub fn place_drops(list: [Size], bundle_size: BundleSize, carry: Size) -> List<Drop> {
   proved require is_ascending(list)
   claim supplies(result, list, bundle_size, carry)
@@ -72,6 +101,8 @@ data Cut { to: Size, bundles: Int, carrying: Int }
 // For each place in the list, finds the cut that takes the fewest bundles, and then the least
 // carrying. Just filling each bundle in turn would have the crew haul ties toward a fuller one.
 fn best_cuts(list: [Size], bundle_size: BundleSize, carry: Size) -> List<Cut> {
+  claim result.size == list.size + 1
+
   var totals: List<Int> = [0]
   for index, at in list { totals.push(totals[index] + at) }
 

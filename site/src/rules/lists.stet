@@ -76,7 +76,7 @@ spec fn is_true_mark(mark: Mark, survey: Survey, report: Report) -> Bool {
     and mark.condition == survey.ties[at].condition.label
     and (mark.track == "Curve") == survey.ties[at].is_curve
     and (mark.note == "Pinned") == survey.ties[at].is_pinned
-    and (mark.note == "Extra") == (report.is_extra(at) and not survey.ties[at].is_pinned)
+    and (mark.note == "Extra") == (not survey.ties[at].is_pinned and report.is_extra(at))
     and 1 <= mark.bundle <= report.drops.size
     and report.drops[mark.bundle - 1].serves.has(at)
 }

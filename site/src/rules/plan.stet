@@ -69,6 +69,12 @@ pub fn choose(ties: [Tie], checks: [Check]) -> List<Bool> {
   if is_as_good(shifted, smallest, open, demands) { shifted } else { smallest }
 }
 
+// Replacing more of the ties that can be replaced never undoes the job.
+pub proof fn more_does_the_job(fewer: [Bool], more: [Bool], ties: [Tie], checks: [Check]) {
+  require does_the_job(fewer, ties, checks) and is_within(fewer, more) and is_allowed(more, ties)
+  claim does_the_job(more, ties, checks)
+}
+
 fn replaceable(ties: [Tie]) -> List<Bool> { ties.map(tie => tie.is_replaceable()) }
 
 fn demands_of(ties: [Tie], open: [Bool], checks: [Check]) -> List<Demand> {

@@ -5,7 +5,7 @@ import ./findings { Finding, is_tight, sums_up }
 import ./limits { Limits }
 import ./lists { Delivery, Mark }
 import ./plan { does_the_job, has_pins, is_allowed, is_exhausted, renewed }
-import ./report { Report, report_for }
+import ./report { Report, drops_for, report_for }
 import ./survey { Survey }
 import ./track { Tie }
 import ./verdict { verdict_on }
@@ -102,6 +102,79 @@ pub proof fn wastes_no_tie(survey: Survey, report: Report, rival: List<Bool>) {
 
   // So it's one of the rivals that a report's list is no longer than.
   prove does_the_job(rival, survey.ties, checks)
+}
+
+// Every pinned tie is listed, and not as an extra. No sound or locked tie is listed.
+pub proof fn lists_every_pin(survey: Survey, report: Report, at: Size) {
+  require report_for(survey) returns _ and report_for(survey) == report
+  require at < survey.ties.size
+
+  spec tie = survey.ties[at]
+  claim if tie.is_pinned { report.list.has(at) and not report.is_extra(at) }
+  claim if tie.condition == :sound or tie.is_locked { not report.list.has(at) }
+}
+
+// A crew may skip any of the extras, and still do all that can be done for the limits.
+pub proof fn lets_extras_be_skipped(survey: Survey, report: Report, done: List<Bool>) {
+  require report_for(survey) returns _ and report_for(survey) == report
+  require done.size == survey.ties.size
+  require every at in 0..done.size { report.is_extra(at) or done[at] == report.picks[at] }
+  claim does_the_job(done, survey.ties, all_checks(survey.ties, survey.limits))
+
+  plan.more_does_the_job(report.required, done, survey.ties, all_checks(survey.ties, survey.limits))
+}
+
+// Using spares never adds or moves a bundle, or takes a tie off the list. All that it adds is
+// extra.
+pub proof fn only_adds_extras(survey: Survey, off: Report, on: Report) {
+  require not survey.uses_spares and report_for(survey) returns _ and report_for(survey) == off
+  require report_for(Survey { ..survey, uses_spares: true }) returns _
+  require report_for(Survey { ..survey, uses_spares: true }) == on
+  claim on.drops.size == off.drops.size
+  claim every index, drop in off.drops {
+    on.drops[index].at == drop.at and every at in drop.serves { on.drops[index].serves.has(at) }
+  }
+
+  claim every at in 0..survey.ties.size { off.picks[at] == (on.picks[at] and not on.is_extra(at)) }
+
+  prove on.required == off.required
+  prove off.drops == drops_for(survey, off.required)
+  prove on.drops == drops_for(Survey { ..survey, uses_spares: true }, off.required)
+}
+
+// Neither pins nor spares change the breaches, as the track was found or after the work.
+pub proof fn breaches_alike_however_pinned(survey: Survey, other: Survey, breach: Check) {
+  require report_for(survey) returns _ and report_for(other) returns _
+  require survey.limits == other.limits and differ_only_in_pins(survey.ties, other.ties)
+  claim if is_real(survey.ties, survey.ties, survey.limits, breach) {
+    is_real(other.ties, other.ties, other.limits, breach)
+  }
+
+  claim if is_real(survey.ties, report_for(survey).after, survey.limits, breach) {
+    is_real(other.ties, report_for(other).after, other.limits, breach)
+  }
+
+  (report, other_report) = (report_for(survey), report_for(other))
+  if is_real(survey.ties, survey.ties, survey.limits, breach) {
+    wording.stays_real(survey.ties, survey.ties, other.ties, other.ties, survey.limits, breach)
+  }
+
+  // A breach that's left has had all its ties replaced that can be, so no other list does better.
+  if is_real(survey.ties, report.after, survey.limits, breach) {
+    prove every at in breach.from..breach.to { not report.after[at].is_replaceable() } by {
+      wording.finds_each_tie(survey.ties, report.after, survey.limits, breach, at)
+    }
+
+    wording.stays_real(
+      survey.ties, report.after, other.ties, other_report.after, survey.limits, breach,
+    )
+  }
+}
+
+spec fn differ_only_in_pins(ties: [Tie], others: [Tie]) -> Bool {
+  ties.size == others.size and every at in 0..ties.size {
+    Tie { ..ties[at], is_pinned: false } == Tie { ..others[at], is_pinned: false }
+  }
 }
 
 // The marking list has each listed tie once, in walking order, and no other.

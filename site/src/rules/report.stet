@@ -1,11 +1,11 @@
 // All that the page works out from a survey. The views only draw this.
 import ./bundles { Drop, is_ascending, place_drops, supplies }
 import ./checks { all_checks, breaches }
-import ./cover { tally }
+import ./cover { is_within, tally }
 import ./favor
 import ./findings { Finding, gather, holds, includes, sums_up }
 import ./plan { choose, does_the_job, is_exhausted, renewed }
-import ./spares { with_extras }
+import ./spares { may_be_extra, only_adds, with_extras }
 import ./survey { Survey }
 import ./track { Tie }
 
@@ -56,6 +56,13 @@ pub fn report_for(survey: Survey) -> Report {
   // No limit or pin depends on an extra.
   claim does_the_job(result.required, survey.ties, limits)
 
+  claim is_within(result.required, result.picks)
+
+  // An extra is a failed tie, and there are none unless spares are used.
+  claim every at, tie in survey.ties {
+    if result.is_extra(at) { survey.uses_spares and tie.condition == :failed }
+  }
+
   // The list has just the picked ties. Extras aside, no shorter one would do.
   claim is_list_of(result.list, result.picks)
   claim every rival: List<Bool> {
@@ -83,17 +90,43 @@ pub fn report_for(survey: Survey) -> Report {
 
   checks = all_checks(survey.ties, survey.limits)
   required = choose(survey.ties, checks)
-  var drops = place_drops(places_of(required), survey.bundle_size, survey.carry())
-  if survey.uses_spares {
-    drops = with_extras(drops, survey.ties, required, survey.bundle_size, survey.carry())
-  }
-
+  drops = drops_for(survey, required)
   list = drops.flat_map(drop => drop.serves)
   picks = picks_of(list, survey.ties.size)
+  proof plan.more_does_the_job(required, picks, survey.ties, checks)
   after = renewed(survey.ties, picks)
   findings = gather(breaches(checks, survey.ties), survey.ties)
   unmet = gather(breaches(checks, after), after)
   Report { findings, required, picks, list, after, unmet, drops }
+}
+
+// The bundles are placed before any thought is given to their spares.
+pub fn drops_for(survey: Survey, required: [Bool]) -> List<Drop> {
+  proved require required.size == survey.ties.size
+  spec list = result.flat_map(drop => drop.serves)
+  claim is_ascending(list) and supplies(result, list, survey.bundle_size, survey.carry())
+  claim result.size * survey.bundle_size >= list.size
+  claim every at in 0..required.size {
+    if required[at] { list.has(at) }
+  }
+
+  claim every at in list {
+    at < required.size
+      and (required[at] or (survey.uses_spares and may_be_extra(survey.ties, required, at)))
+  }
+
+  spec plain = place_drops(places_of(required), survey.bundle_size, survey.carry())
+  claim result.size == plain.size and (survey.uses_spares or result == plain)
+  claim every index in 0..plain.size {
+    only_adds(result[index], plain[index], survey.ties, required)
+  }
+
+  placed = place_drops(places_of(required), survey.bundle_size, survey.carry())
+  if not survey.uses_spares { return placed }
+  proof bundles.order_is_the_lists(placed)
+  filled = with_extras(placed, survey.ties, required, survey.bundle_size, survey.carry())
+  proof bundles.order_is_the_lists(filled)
+  filled
 }
 
 spec fn is_list_of(list: [Size], picks: [Bool]) -> Bool {
@@ -116,6 +149,9 @@ fn places_of(picks: [Bool]) -> List<Size> {
 }
 
 fn picks_of(list: [Size], length: Size) -> List<Bool> {
+  proved require is_ascending(list) and every at in list { at < length }
+  claim result.size == length and is_list_of(list, result)
+
   var picks = List.filled(length, false)
   for at in list { picks[at] = true }
   picks

@@ -1,5 +1,5 @@
 // Gives each bundle's spare ties to extras: failed ties that neither a limit nor a pin calls for.
-import ./bundles { BundleSize, Drop }
+import ./bundles { BundleSize, Drop, is_ascending, is_in_order, is_workable }
 import ./track { Tie }
 
 // `listed` has a Bool for each tie, which says whether one of the drops serves it already.
@@ -10,22 +10,86 @@ pub fn with_extras(
   bundle_size: BundleSize,
   carry: Size,
 ) -> List<Drop> {
+  proved require is_in_order(drops)
+  proved require every drop in drops { is_ready(drop, ties, listed, bundle_size, carry) }
+  claim result.size == drops.size and is_in_order(result)
+  claim every drop in result { is_workable(drop, bundle_size, carry) }
+  claim every index in 0..drops.size { only_adds(result[index], drops[index], ties, listed) }
+
+  // So the list keeps all of its ties, and gains only extras.
+  spec before = drops.flat_map(drop => drop.serves)
+  spec after = result.flat_map(drop => drop.serves)
+  claim every at in before { after.has(at) }
+  claim every at in after { before.has(at) or may_be_extra(ties, listed, at) }
+
   // The crew walks the list once, so a bundle keeps between the marks of its two neighbors.
-  var filled = List<Drop>(), from: Size = 0
+  claim every index in 0..drops.size {
+    (from, to) = (start_after(result, index), end_before(drops, index, ties))
+    passes_over_none(result[index], ties, listed, from, to, bundle_size, carry)
+  }
+
+  claim never panics
+
+  var filled = List<Drop>()
   for index, drop in drops {
-    to = if drops.get(index + 1) is some(next) { next.serves[0] } else { ties.size }
-    var extras = candidates(ties, listed, max(from, drop.at - carry), min(to, drop.at + carry + 1))
-    extras.sort_by(at => rank(ties[at], at, drop))
-    extras.truncate(bundle_size - drop.serves.size)
-    serves = (drop.serves + extras).sorted()
-    from = serves[serves.size - 1] + 1
-    filled.push(Drop { at: drop.at, serves })
+    invariant filled.size == index and is_in_order(filled)
+    invariant index == 0 or index == drops.size or filled[index - 1].last() < drops[index].first()
+    invariant every at in drops[..index].flat_map(it => it.serves) {
+      filled.flat_map(it => it.serves).has(at)
+    }
+
+    invariant every at in filled.flat_map(it => it.serves) {
+      drops[..index].flat_map(it => it.serves).has(at) or may_be_extra(ties, listed, at)
+    }
+
+    invariant every done in filled { is_workable(done, bundle_size, carry) }
+    invariant every done in 0..index { only_adds(filled[done], drops[done], ties, listed) }
+    invariant every done in 0..index {
+      (from, to) = (start_after(filled, done), end_before(drops, done, ties))
+      passes_over_none(filled[done], ties, listed, from, to, bundle_size, carry)
+    }
+
+    from = if filled.last() is some(previous) { previous.last() + 1 } else { 0 }
+    to = if drops.get(index + 1) is some(next) { next.first() } else { ties.size }
+    filled.push(topped_up(drop, ties, listed, from, to, bundle_size, carry))
   }
 
   filled
 }
 
+fn topped_up(
+  drop: Drop,
+  ties: [Tie],
+  listed: [Bool],
+  from: Size,
+  to: Size,
+  bundle_size: BundleSize,
+  carry: Size,
+) -> Drop {
+  proved require is_ready(drop, ties, listed, bundle_size, carry) and is_ascending(drop.serves)
+  proved require from <= drop.first() and drop.last() < to <= ties.size
+  claim is_workable(result, bundle_size, carry) and is_ascending(result.serves)
+  claim from <= result.first() and result.last() < to
+  claim only_adds(result, drop, ties, listed)
+  claim passes_over_none(result, ties, listed, from, to, bundle_size, carry)
+  claim never panics
+
+  var extras = candidates(ties, listed, max(from, drop.at - carry), min(to, drop.at + carry + 1))
+  extras.sort_by(
+    at => (not ties[at].has_joint, not ties[at].is_curve, (Int(at) - drop.at).abs(), at)
+  )
+  extras.truncate(bundle_size - drop.serves.size)
+  Drop { at: drop.at, serves: (drop.serves + extras).sorted() }
+}
+
 fn candidates(ties: [Tie], listed: [Bool], from: Size, to: Size) -> List<Size> {
+  proved require to <= ties.size and listed.size == ties.size
+  claim is_ascending(result)
+  claim every at in result { from <= at < to and may_be_extra(ties, listed, at) }
+  claim every at in from..to {
+    if may_be_extra(ties, listed, at) { result.has(at) }
+  }
+
   var found = List<Size>()
   for at in from..to {
     if ties[at].condition == :failed and not ties[at].is_locked and not listed[at] {
@@ -36,7 +100,69 @@ fn candidates(ties: [Tie], listed: [Bool], from: Size, to: Size) -> List<Size> {
   found
 }
 
-// The lowest goes first.
-fn rank(tie: Tie, at: Size, drop: Drop) -> (Bool, Bool, Int, Size) {
-  (not tie.has_joint, not tie.is_curve, (Int(at) - drop.at).abs(), at)
+spec fn is_ready(drop: Drop, ties: [Tie], listed: [Bool], bundle_size: Int, carry: Int) -> Bool {
+  listed.size == ties.size
+    and is_workable(drop, bundle_size, carry)
+    and every at in drop.serves { at < ties.size and listed[at] }
+}
+
+pub spec fn may_be_extra(ties: [Tie], listed: [Bool], at: Int) -> Bool {
+  0 <= at < ties.size
+    and listed.size == ties.size
+    and ties[at].condition == :failed
+    and not ties[at].is_locked
+    and not listed[at]
+}
+
+// The bundle stays where it was, and keeps its marks.
+pub spec fn only_adds(filled: Drop, drop: Drop, ties: [Tie], listed: [Bool]) -> Bool {
+  filled.at == drop.at
+    and (every at in drop.serves { filled.serves.has(at) })
+    and every at in filled.serves { drop.serves.has(at) or may_be_extra(ties, listed, at) }
+}
+
+// A tie in range and in reach is only left if the bundle is used up, on extras that go before it.
+spec fn passes_over_none(
+  filled: Drop,
+  ties: [Tie],
+  listed: [Bool],
+  from: Int,
+  to: Int,
+  bundle_size: Int,
+  carry: Int,
+) -> Bool {
+  every left in from..to {
+    if may_be_extra(ties, listed, left)
+        and (left - filled.at).abs() <= carry
+        and not filled.serves.has(left) {
+      filled.serves.size == bundle_size and every taken in filled.serves {
+        if may_be_extra(ties, listed, taken) { goes_before(taken, left, filled.at, ties) }
+      }
+    }
+  }
+}
+
+spec fn goes_before(one: Int, other: Int, drop_at: Int, ties: [Tie]) -> Bool {
+  require 0 <= one < ties.size and 0 <= other < ties.size
+
+  if ties[one].has_joint != ties[other].has_joint { return ties[one].has_joint }
+  if ties[one].is_curve != ties[other].is_curve { return ties[one].is_curve }
+  (own_carry, other_carry) = ((one - drop_at).abs(), (other - drop_at).abs())
+  own_carry < other_carry or (own_carry == other_carry and one < other)
+}
+
+spec fn start_after(drops: [Drop], index: Int) -> Int {
+  if 0 < index <= drops.size and drops[index - 1].serves.size > 0 {
+    drops[index - 1].last() + 1
+  } else {
+    0
+  }
+}
+
+spec fn end_before(drops: [Drop], index: Int, ties: [Tie]) -> Int {
+  if 0 < index + 1 < drops.size and drops[index + 1].serves.size > 0 {
+    drops[index + 1].first()
+  } else {
+    ties.size
+  }
 }

@@ -129,6 +129,54 @@ pub proof fn finds_nothing_else(walked: [Tie], ties: [Tie], limits: Limits, foun
   prove any at in 0..ties.size { is_check_for(walked, limits, found, at) }
 }
 
+// Each tie of a real breach is in a check that fails.
+pub proof fn finds_each_tie(walked: [Tie], ties: [Tie], limits: Limits, real: Check, at: Int) {
+  require is_real(walked, ties, limits, real) and real.from <= at < real.to
+  claim any found in breaches(all_checks(walked, limits), ties) { found.from <= at < found.to }
+
+  match real.rule {
+    :row => finds_every_long_row(walked, ties, limits, real.from, real.to, at)
+    :stretch => finds_every_weak_stretch(walked, ties, limits, real.from, real.to)
+    :joint => {
+      prove every joint in real.from..real.to {
+        if is_weak_joint(walked, ties, limits, joint) {
+          any found in breaches(all_checks(walked, limits), ties) {
+            (found.from, found.to) == under_joint(ties, limits, joint)
+          }
+        }
+      } by {
+        if is_weak_joint(walked, ties, limits, joint) {
+          finds_every_weak_joint(walked, ties, limits, joint)
+        }
+      }
+    }
+  }
+}
+
+// A breach is still one on a track with the same curves and joints, if none of its ties is better.
+pub proof fn stays_real(
+  walked: [Tie],
+  ties: [Tie],
+  other_walked: [Tie],
+  others: [Tie],
+  limits: Limits,
+  real: Check,
+) {
+  require is_real(walked, ties, limits, real)
+  require ties.size == walked.size
+    and other_walked.size == walked.size
+    and others.size == walked.size
+  require every at in real.from..real.to {
+    other_walked[at].is_curve == walked[at].is_curve
+      and other_walked[at].has_joint == walked[at].has_joint
+      and (ties[at].condition == :sound or others[at].condition == ties[at].condition)
+  }
+
+  claim is_real(other_walked, others, limits, real)
+
+  prove sound_ties(others[real.from..real.to]) <= sound_ties(ties[real.from..real.to])
+}
+
 spec fn is_check_for(walked: [Tie], limits: Limits, found: Check, at: Int) -> Bool {
   require 0 <= at < walked.size
 
