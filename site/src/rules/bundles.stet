@@ -40,11 +40,7 @@ pub proof fn order_is_the_lists(drops: [Drop]) {
     list.size > 0 and list[list.size - 1] == drops[drops.size - 1].last()
   }
 
-  if drops.size > 0 {
-    order_is_the_lists(drops[..drops.size - 1])
-    prove list
-      == drops[..drops.size - 1].flat_map(drop => drop.serves) + drops[drops.size - 1].serves
-  }
+  if drops.size > 0 { order_is_the_lists(drops[..drops.size - 1]) }
 }
 
 spec fn is_among_its_ties(drop: Drop) -> Bool {

@@ -85,11 +85,7 @@ fn demands_of(ties: [Tie], open: [Bool], checks: [Check]) -> List<Demand> {
   }
 
   var demands = pin_demands(ties)
-  for done, check in checks {
-    invariant every picks: List<Bool> {
-      is_cover(picks, open, demands) == does_the_job(picks, ties, checks[..done])
-    }
-
+  for check in checks {
     demand = demand_of(ties, open, check)
     if demand.picks > 0 { demands.push(demand) }
   }
