@@ -6,6 +6,7 @@ import ./limits { Limits }
 import ./lists { Delivery, Mark }
 import ./plan { does_the_job, has_pins, is_allowed, is_exhausted, renewed }
 import ./report { Report, drops_for, report_for }
+import ./spares { takes_the_best }
 import ./survey { Survey }
 import ./track { Tie }
 import ./verdict { verdict_on }
@@ -137,6 +138,17 @@ pub proof fn only_adds_extras(survey: Survey, off: Report, on: Report) {
 
   claim every at in 0..survey.ties.size { off.picks[at] == (on.picks[at] and not on.is_extra(at)) }
 
+  // No spare is left while there's a tie for it, and none goes to a tie out of turn.
+  claim takes_the_best(
+    on.drops,
+    off.drops,
+    survey.ties,
+    off.picks,
+    survey.bundle_size,
+    survey.carry(),
+  )
+
+  prove off.picks == off.required
   prove on.required == off.required
   prove off.drops == drops_for(survey, off.required)
   prove on.drops == drops_for(Survey { ..survey, uses_spares: true }, off.required)

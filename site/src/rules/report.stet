@@ -5,7 +5,7 @@ import ./cover { is_within, tally }
 import ./favor
 import ./findings { Finding, gather, holds, includes, sums_up }
 import ./plan { choose, does_the_job, is_exhausted, renewed }
-import ./spares { may_be_extra, only_adds, with_extras }
+import ./spares { may_be_extra, only_adds, takes_the_best, with_extras }
 import ./survey { Survey }
 import ./track { Tie }
 
@@ -55,7 +55,6 @@ pub fn report_for(survey: Survey) -> Report {
 
   // No limit or pin depends on an extra.
   claim does_the_job(result.required, survey.ties, limits)
-
   claim is_within(result.required, result.picks)
 
   // An extra is a failed tie, and there are none unless spares are used.
@@ -119,6 +118,10 @@ pub fn drops_for(survey: Survey, required: [Bool]) -> List<Drop> {
   claim result.size == plain.size and (survey.uses_spares or result == plain)
   claim every index in 0..plain.size {
     only_adds(result[index], plain[index], survey.ties, required)
+  }
+
+  claim if survey.uses_spares {
+    takes_the_best(result, plain, survey.ties, required, survey.bundle_size, survey.carry())
   }
 
   placed = place_drops(places_of(required), survey.bundle_size, survey.carry())

@@ -22,12 +22,7 @@ pub fn with_extras(
   claim every at in before { after.has(at) }
   claim every at in after { before.has(at) or may_be_extra(ties, listed, at) }
 
-  // The crew walks the list once, so a bundle keeps between the marks of its two neighbors.
-  claim every index in 0..drops.size {
-    (from, to) = (start_after(result, index), end_before(drops, index, ties))
-    passes_over_none(result[index], ties, listed, from, to, bundle_size, carry)
-  }
-
+  claim takes_the_best(result, drops, ties, listed, bundle_size, carry)
   claim never panics
 
   var filled = List<Drop>()
@@ -119,6 +114,22 @@ pub spec fn only_adds(filled: Drop, drop: Drop, ties: [Tie], listed: [Bool]) -> 
   filled.at == drop.at
     and (every at in drop.serves { filled.serves.has(at) })
     and every at in filled.serves { drop.serves.has(at) or may_be_extra(ties, listed, at) }
+}
+
+// The crew walks the list once, so a bundle chooses from between the marks of its two neighbors.
+// The one before has had its extras by then.
+pub spec fn takes_the_best(
+  filled: [Drop],
+  drops: [Drop],
+  ties: [Tie],
+  listed: [Bool],
+  bundle_size: Int,
+  carry: Int,
+) -> Bool {
+  every index in 0..filled.size {
+    (from, to) = (start_after(filled, index), end_before(drops, index, ties))
+    passes_over_none(filled[index], ties, listed, from, to, bundle_size, carry)
+  }
 }
 
 // A tie in range and in reach is only left if the bundle is used up, on extras that go before it.
