@@ -78,10 +78,13 @@ locked or listed, within the longest carry of its drop.
 - Extras are marks. They count in the figures, in each bundle's ties used, range and carry, and in
   **After the work**. Pinning an extra makes it an ordinary pin.
 
-The track, the line that describes a tie, the marking list, the printout and the spreadsheet all say
-which marks are pinned or extra, and the second figure counts them. Pins and the checkbox are saved,
-undone and shared between tabs with the rest of the survey. The box starts off, and **New survey**
-keeps it. A survey from before there were pins has none, and the box off.
+On the track, a pin is a black diamond and an extra is a plus on a white square. **After the work**
+draws both as new ties. The line that describes a tie, the marking list, the printout and the
+spreadsheet all say which marks are pinned or extra, and the second figure counts them.
+
+Pins and the checkbox are saved, undone and shared between tabs with the rest of the survey. The box
+starts off, and **New survey** keeps it, as does loading the sample. A survey from before there were
+pins has none, and the box off.
 
 ## How it reads the brief
 
@@ -111,12 +114,19 @@ about a report, and promises.stet joins the two and carries them on to the crew'
   and no breach is worse than its finding says. On a curve, each value is the stricter one entered,
   and a row that reaches a curve is never quoted a looser limit than the curve's.
 - **The list clears every limit, or the limit is named.** Every tie under a "Can't be met" is sound,
-  locked or on the list. No sound or locked tie is ever listed.
-- **No shorter list does that.**
+  locked or on the list. Every pinned tie is listed, and no sound or locked one is.
+- **Extras aside, no shorter list has the pins and does that.** A crew may skip any of the extras,
+  and the rest of the list still does it.
+- **Using spares only adds extras.** It never adds or moves a bundle, or takes a tie from one. An
+  extra is a failed tie that isn't locked or pinned, and there are none with the box off. A tie that
+  a bundle could take is left only if the bundle is used up, on extras that go before it.
+- **Pins and spares change no breach,** as the track was found or after the work. That the findings
+  which gather those breaches come out the same is only tested.
 - **The bundles hold enough.** The marking list has each listed tie once, in walking order, under
   the bundle that serves it and within the longest carry. A bundle's ties used are its marks, and
   used and spare add up to one bundle, with no spare below zero. It's dropped among its own ties,
-  and so on the track. The tie numbers, feet and conditions on both lists are right.
+  and so on the track. All of that counts the extras. The tie numbers, feet and conditions on both
+  lists are right, and so is each mark's note of Pinned or Extra.
 - **No half-entered survey is called clear.** The verdict behind both all-clears is "clear" only if
   every tie is entered and there's no breach. There's a notice just when some ties aren't entered.
 - **How far a survey is entered never changes its breaches, list or bundles.** A stroke of Sound, Worn
@@ -125,8 +135,10 @@ about a report, and promises.stet joins the two and carries them on to the crew'
 - **The spreadsheet leaves nothing out.** It has a row for any ties that aren't entered, and for each
   limit that can't be met, each drop and each mark. Their order and their cells are only tested.
 - **Editing changes only what it should.** A stroke paints every tie that it spans and no other, or
-  for a joint just the last, and leaves their other marks alone. A new length keeps the ties that fit.
-  A new track is all sound, with a joint at the first one given and at each rail's length after it.
+  for a joint just the last, and leaves their other marks alone, except that a tie loses its pin
+  when it's made sound or locked. Pin skips the ties that can't be pinned. A new length keeps the ties
+  that fit. A new track is all sound, with a joint at the first one given and at each rail's length
+  after it.
 - **Cutting a range to one row of the screen** covers just those of its ties that are in that row.
 
 The proofs stop at the values that the views are given, and at the stroke that they make. They don't
@@ -138,7 +150,8 @@ and it isn't proved to end.
 Two searches aren't proved, so proved code checks what they propose. One swaps worn ties on the list
 for failed ones, and is ignored unless its list is as good. The other shares the list among bundles,
 and is followed only while a bundle can hold and reach its ties. Each number that's typed, opened or
-loaded is checked against its range, and a survey is refused if a tie that isn't entered isn't sound.
+loaded is checked against its range, and a survey is refused if a tie that isn't entered isn't sound,
+or if a sound or locked tie is pinned.
 
 ## What's only tested
 
@@ -155,9 +168,12 @@ loaded is checked against its range, and a survey is refused if a tie that isn't
   printout and the spreadsheet are compared on drawn tracks, and after drawn runs of edits.
 - Laying the track out in rows, and finding the tie under the pointer. Breaches and strokes that
   span two rows are tried at each length of row: 20, 40, 50 and 80 ties.
+- That the word "Curve" keeps clear of bundles' flags and ties' numbers. It takes the first room that
+  its curve has in a row, and is left out where there's none.
 - That a new survey starts with no ties entered, and that **The rest are sound** enters them all.
-- The keys, undo, the forms, saving, files, and two tabs at once. A test checks that the survey is in
-  the storage that outlasts a crash, but killing the browser has only been tried by hand.
+- The keys, undo, the forms, the message about pins, saving, files, and two tabs at once. A test
+  checks that the survey is in the storage that outlasts a crash, but killing the browser has only
+  been tried by hand.
 
 ## The code
 
