@@ -49,6 +49,19 @@ Many inspectors paint only the bad ties, so a survey remembers how far it has be
 **The page can't know that a tie was skipped** before the furthest one painted. Such a tie counts as
 entered and sound, so one stray click on the last tie enters the whole track. Undo takes that back.
 
+## Where bundles are dropped
+
+Locked ties are under crossings and on bridges, so **no bundle is dropped at a locked tie.**
+
+- Of the ties that aren't locked, the drops take the fewest bundles, and then the least carrying. Of
+  two ties that are as good for a bundle, it takes the lower number.
+- The tie right beside a locked one will do. The drop's tie may be in any condition, and needn't be
+  on the list.
+- One bundle may serve marks on both sides of locked ties. If every tie within the longest carry of
+  them all is locked, they take more than one.
+- Locks that are under no drop move none, unless they change the list. Locking the tie under a drop
+  moves it at once, and Undo moves it back. Spares are measured from where it's now dropped.
+
 ## Pins
 
 A pin says that a tie is to be replaced, whether or not a limit calls for it.
