@@ -205,6 +205,59 @@ test "of all the lists for a small track, the model finds none better" (seed: u3
     == rivals.filter_map(it => cost(it, survey)).sorted()[0]
 }
 
+fn is_within_carry(at: Int, drop_at: Int, survey: Survey) -> Bool {
+  (at - drop_at).abs() * survey.spacing.units <= survey.longest_carry * 1200
+}
+
+fn carrying(drop: Drop) -> Int { drop.serves.sum(at => (Int(at) - drop.at).abs()) }
+
+// Tries every tie of the track for one bundle.
+fn best_drop(serves: [Size], survey: Survey) -> Drop? {
+  List
+    .filled_by(survey.ties.size, at => Drop { at, serves })
+    .filter(drop => serves.all(at => is_within_carry(at, drop.at, survey)))
+    .min_by(drop => (carrying(drop), drop.at))
+}
+
+// best[n] serves the list from its place n on. Of plans that are as good, the one whose first
+// bundle stops soonest is kept.
+fn best_drops(list: [Size], survey: Survey) -> List<Drop> {
+  var best = List.filled(list.size + 1, List<Drop>())
+  for from in reverse 0..list.size {
+    var plans = List<List<Drop>>()
+    for to in from + 1..=min(from + survey.bundle_size, list.size) {
+      if best_drop(list[from..to], survey) is some(drop) { plans.push([drop] + best[to]) }
+    }
+
+    best[from] = plans.sorted_by(plan => (plan.size, plan.sum(carrying)))[0]
+  }
+
+  best[0]
+}
+
+// The marks are far apart for the carry, so that a bundle often has to leave its middle one, and
+// locked ties come in runs, as they do under crossings.
+fn survey_with_crossings(edit rng: random.Rng) -> Survey {
+  var survey = random_survey(edit rng, 60), is_locked = false
+  for edit tie in survey.ties {
+    if rng.below(3) == 0 { is_locked = not is_locked }
+    tie = Tie {
+      ..tie,
+      is_locked,
+      condition: if rng.below(2) == 0 { :sound } else { tie.condition },
+    }
+  }
+
+  Survey { ..survey, bundle_size: 1 + rng.below(6), longest_carry: rng.below(20) }
+}
+
+test "bundles are dropped where the model drops them" (seed: u32) {
+  var rng = random.new(seed)
+  survey = each(random_survey(edit rng, 30), survey_with_crossings(edit rng))
+  report = report_for(survey)
+  expect report.drops == best_drops(report.list, survey)
+}
+
 fn goes_before(one: Int, other: Int, drop_at: Int, ties: [Tie]) -> Bool {
   if ties[one].has_joint != ties[other].has_joint { return ties[one].has_joint }
   if ties[one].is_curve != ties[other].is_curve { return ties[one].is_curve }
