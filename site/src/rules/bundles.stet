@@ -1,4 +1,5 @@
 // Where to drop bundles of new ties. Places and distances are counted in ties.
+import ./track { Tie }
 
 pub type BundleSize = Int where 1 <= it <= 200, "Enter a whole number from 1 to 200."
 
@@ -51,44 +52,68 @@ spec fn is_in_reach(drop: Drop, carry: Int) -> Bool {
   every tie in drop.serves { drop.at - carry <= tie <= drop.at + carry }
 }
 
+pub spec fn is_unlocked(ties: [Tie], at: Int) -> Bool {
+  0 <= at < ties.size and not ties[at].is_locked
+}
+
 // The cuts that `best_cuts` finds aren't proved, so a bundle only follows it while it can hold and
 // reach the ties.
-pub fn place_drops(list: [Size], bundle_size: BundleSize, carry: Size) -> List<Drop> {
-  proved require is_ascending(list)
+pub fn place_drops(list: [Size], ties: [Tie], bundle_size: BundleSize, carry: Size) -> List<Drop> {
+  proved require is_ascending(list) and every at in list { is_unlocked(ties, at) }
   claim supplies(result, list, bundle_size, carry)
+  claim every drop in result { is_unlocked(ties, drop.at) }
 
   // The crew never runs out of ties.
   claim result.size * bundle_size >= list.size
 
-  cuts = best_cuts(list, bundle_size, carry)
+  reaches = reaches_of(list, ties, carry)
+  cuts = best_cuts(reaches, bundle_size)
   var drops = List<Drop>(), from: Size = 0
   while from < list.size {
     invariant from <= list.size and supplies(drops, list[..from], bundle_size, carry)
 
     var to = from + 1
-    while to < min(cuts[from].to, list.size) and fits(list[from..to + 1], bundle_size, carry) {
-      invariant from < to <= list.size and fits(list[from..to], bundle_size, carry)
+    while to < min(cuts[from].to, list.size) and fits(reaches[from..to + 1], bundle_size) {
+      invariant from < to <= list.size and fits(reaches[from..to], bundle_size)
 
       to += 1
     }
 
-    drops.push(Drop { at: drop_point(list[from..to], carry), serves: list[from..to] })
+    drops.push(Drop { at: drop_point(reaches[from..to]), serves: list[from..to] })
     from = to
   }
 
   drops
 }
 
-fn fits(group: [Size], bundle_size: BundleSize, carry: Size) -> Bool {
-  1 <= group.size <= bundle_size and Int(group[group.size - 1]) - group[0] <= 2 * carry
+// A tie on the list, with the lowest and the highest tie that its bundle could be dropped at.
+data Reach { at: Size, lowest: Size, highest: Size }
+
+// A listed tie isn't locked, so it always has somewhere for its bundle.
+fn reaches_of(list: [Size], ties: [Tie], carry: Size) -> List<Reach> {
+  var unlocked = List<Size>()
+  for at, tie in ties {
+    if not tie.is_locked { unlocked.push(at) }
+  }
+
+  list.map(at => Reach {
+    at,
+    lowest: unlocked[unlocked.partition_point(place => place < at - carry)],
+    highest: unlocked[unlocked.partition_point(place => place <= at + carry) - 1],
+  })
+}
+
+fn fits(group: [Reach], bundle_size: BundleSize) -> Bool {
+  1 <= group.size <= bundle_size and group[group.size - 1].lowest <= group[0].highest
 }
 
 // The middle tie makes for the least carrying in all, so the bundle goes as near to it as it can.
-fn drop_point(group: [Size], carry: Size) -> Size {
+// It lands on a listed tie or at the end of a reach, and neither is locked.
+fn drop_point(group: [Reach]) -> Size {
   require group.size > 0
 
-  middle = group[(group.size - 1) / 2]
-  min(max(middle, group[group.size - 1] - carry), group[0] + carry)
+  middle = group[(group.size - 1) / 2].at
+  min(max(middle, group[group.size - 1].lowest), group[0].highest)
 }
 
 // The best way to serve the rest of a list: where its first bundle stops, and what it takes in all.
@@ -96,19 +121,19 @@ data Cut { to: Size, bundles: Int, carrying: Int }
 
 // For each place in the list, finds the cut that takes the fewest bundles, and then the least
 // carrying. Just filling each bundle in turn would have the crew haul ties toward a fuller one.
-fn best_cuts(list: [Size], bundle_size: BundleSize, carry: Size) -> List<Cut> {
+fn best_cuts(list: [Reach], bundle_size: BundleSize) -> List<Cut> {
   claim result.size == list.size + 1
 
   var totals: List<Int> = [0]
-  for index, at in list { totals.push(totals[index] + at) }
+  for index, tie in list { totals.push(totals[index] + tie.at) }
 
   var cuts = List.filled(list.size + 1, Cut { to: list.size, bundles: 0, carrying: 0 })
   for from in reverse 0..list.size {
     for to in from + 1..=list.size {
       group = list[from..to]
-      if not fits(group, bundle_size, carry) { break }
+      if not fits(group, bundle_size) { break }
       bundles = cuts[to].bundles + 1
-      carrying = cuts[to].carrying + total_carry(group, totals[from..to + 1], carry)
+      carrying = cuts[to].carrying + total_carry(group, totals[from..to + 1])
       if to == from + 1 or (bundles, carrying) < (cuts[from].bundles, cuts[from].carrying) {
         cuts[from] = Cut { to, bundles, carrying }
       }
@@ -119,9 +144,9 @@ fn best_cuts(list: [Size], bundle_size: BundleSize, carry: Size) -> List<Cut> {
 }
 
 // `totals` has the running sum of the places before each tie of the group, and after its last.
-fn total_carry(group: [Size], totals: [Int], carry: Size) -> Int {
-  at = Int(drop_point(group, carry))
-  behind = group.partition_point(tie => tie < at)
+fn total_carry(group: [Reach], totals: [Int]) -> Int {
+  at = Int(drop_point(group))
+  behind = group.partition_point(tie => tie.at < at)
   backward = behind * at - (totals[behind] - totals[0])
   forward = totals[group.size] - totals[behind] - (group.size - behind) * at
   backward + forward

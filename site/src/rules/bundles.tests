@@ -1,23 +1,47 @@
-expect place_drops([], 16, 100) == []
+import ./sketch { sketch }
+
+const open_track = sketch(".".repeat(40))
+
+expect place_drops([], open_track, 16, 100) == []
 
 test "a full bundle goes by its middle tie, and the rest get another" {
-  expect place_drops([10, 12, 13, 31], 3, 100)
+  expect place_drops([10, 12, 13, 31], open_track, 3, 100)
     == [Drop { at: 12, serves: [10, 12, 13] }, Drop { at: 31, serves: [31] }]
 }
 
 test "a bundle isn't used up on a tie that's nearer the next" {
-  expect place_drops([10, 12, 30, 31], 3, 100)
+  expect place_drops([10, 12, 30, 31], open_track, 3, 100)
     == [Drop { at: 10, serves: [10, 12] }, Drop { at: 30, serves: [30, 31] }]
 }
 
 test "a bundle moves off the middle to reach its farthest tie" {
-  drops = place_drops([0, 1, 2, 20], 16, 10)
+  drops = place_drops([0, 1, 2, 20], open_track, 16, 10)
   expect drops == [Drop { at: 10, serves: [0, 1, 2, 20] }]
   expect drops[0].longest_carry() == 10
 }
 
 test "a tie that's out of reach gets a bundle of its own" {
-  expect place_drops([0, 1, 2, 21], 16, 10).map(drop => drop.at) == [1, 21]
+  expect place_drops([0, 1, 2, 21], open_track, 16, 10).map(drop => drop.at) == [1, 21]
+}
+
+// The places of the drops, with a carry of 10. The locks are drawn from place 0.
+fn places(list: [Size], locks: Str) -> List<Size> {
+  place_drops(list, sketch(".".repeat(40), locks: locks), 16, 10).map(drop => drop.at)
+}
+
+test "a bundle goes beside the locked ties, on the side that's in reach" {
+  expect places([2, 17], "") == [7] and places([2, 17], "     LLLL") == [9]
+  expect places([2, 16, 17], "") == [12] and places([2, 16, 17], "           LLLLL") == [10]
+}
+
+test "one unlocked tie in reach is enough for a bundle, and with none it takes two" {
+  expect places([2, 17], "   LLLLLLLL LLLLL") == [11]
+  expect places([2, 17], "       LLLLLL") == [2, 17]
+}
+
+test "the list is cut elsewhere, if that saves a bundle or some carrying" {
+  expect places([0, 14, 30], "") == [4, 30] and places([0, 14, 30], "    LLLLLLL") == [0, 20]
+  expect places([0, 1, 12, 26], "") == [2, 26] and places([0, 1, 12, 26], "  LLLL") == [0, 16]
 }
 
 fn carried(group: [Size], at: Int) -> Int { group.sum(tie => (tie - at).abs()) }
@@ -45,6 +69,7 @@ test "no way of cutting up the list takes fewer bundles, or as few with less car
     best.push(options.sorted()[0])
   }
 
-  drops = place_drops(list, bundle_size, carry)
+  ties = List.filled((list.last() else 0) + 1, Tie {})
+  drops = place_drops(list, ties, bundle_size, carry)
   expect (Int(drops.size), drops.sum(drop => carried(drop.serves, drop.at))) == best[list.size]
 }

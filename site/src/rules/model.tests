@@ -215,6 +215,7 @@ fn carrying(drop: Drop) -> Int { drop.serves.sum(at => (Int(at) - drop.at).abs()
 fn best_drop(serves: [Size], survey: Survey) -> Drop? {
   List
     .filled_by(survey.ties.size, at => Drop { at, serves })
+    .filter(drop => not survey.ties[drop.at].is_locked)
     .filter(drop => serves.all(at => is_within_carry(at, drop.at, survey)))
     .min_by(drop => (carrying(drop), drop.at))
 }
@@ -256,6 +257,16 @@ test "bundles are dropped where the model drops them" (seed: u32) {
   survey = each(random_survey(edit rng, 30), survey_with_crossings(edit rng))
   report = report_for(survey)
   expect report.drops == best_drops(report.list, survey)
+}
+
+// With the locks taken off, the model drops bundles as the page did before it kept off them.
+test "locked ties that are under no drop move none" (seed: u32) {
+  var rng = random.new(seed)
+  survey = each(random_survey(edit rng, 30), survey_with_crossings(edit rng))
+  report = report_for(survey)
+  unlocked = Survey { ..survey, ties: survey.ties.map(tie => Tie { ..tie, is_locked: false }) }
+  before = best_drops(report.list, unlocked)
+  expect (report.drops == before) == before.all(drop => not survey.ties[drop.at].is_locked)
 }
 
 fn goes_before(one: Int, other: Int, drop_at: Int, ties: [Tie]) -> Bool {

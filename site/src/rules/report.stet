@@ -114,7 +114,7 @@ pub fn drops_for(survey: Survey, required: [Bool]) -> List<Drop> {
       and (required[at] or (survey.uses_spares and may_be_extra(survey.ties, required, at)))
   }
 
-  spec plain = place_drops(places_of(required), survey.bundle_size, survey.carry())
+  spec plain = place_drops(places_of(required), survey.ties, survey.bundle_size, survey.carry())
   claim result.size == plain.size and (survey.uses_spares or result == plain)
   claim every index in 0..plain.size {
     only_adds(result[index], plain[index], survey.ties, required)
@@ -124,7 +124,7 @@ pub fn drops_for(survey: Survey, required: [Bool]) -> List<Drop> {
     takes_the_best(result, plain, survey.ties, required, survey.bundle_size, survey.carry())
   }
 
-  placed = place_drops(places_of(required), survey.bundle_size, survey.carry())
+  placed = place_drops(places_of(required), survey.ties, survey.bundle_size, survey.carry())
   if not survey.uses_spares { return placed }
   proof bundles.order_is_the_lists(placed)
   filled = with_extras(placed, survey.ties, required, survey.bundle_size, survey.carry())

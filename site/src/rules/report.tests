@@ -12,9 +12,13 @@ test "a report has the list, its bundles and what's left in breach" {
   expect report.list == [5, 21]
   expect report.unmet.map(it => it.place()) == ["Ties 13–15"]
 
-  // The two are 32 feet apart, so one bundle does for both only with a carry of 16.
+  // The two are 32 feet apart, but the three ties halfway between them are locked. So one bundle
+  // does for both only with a carry of 20.
   expect report.drops.map(drop => drop.at) == [5, 21]
-  expect report_for(Survey { ..survey, longest_carry: 16 }).drops.map(drop => drop.at) == [13]
+  for (longest_carry, places) in [(16, "5 21"), (19, "5 21"), (20, "11")] {
+    expect report_for(Survey { ..survey, longest_carry }).drops.map(drop => "{drop.at}").join(" ")
+      == places
+  }
 }
 
 test "a locked row at either end of a curve is cut as short as it can be" {
@@ -89,6 +93,7 @@ test "any survey that could be opened gets a report, and both of the crew's list
   survey: Survey,
 ) {
   report = report_for(survey)
+  expect report.drops.all(drop => not survey.ties[drop.at].is_locked)
   expect lists.marks(survey, report).size == report.list.size
   expect lists.deliveries(survey, report).sum(line => line.used) == report.list.size
 }
@@ -105,4 +110,27 @@ test "the longest list is shared out, among the smallest bundles and the largest
   report =
     report_for(Survey { name: "", ties, limits, spacing: 10, bundle_size, longest_carry: 5280 })
   expect report.list.size == 10_000 and report.drops.size == bundles and report.unmet.is_empty()
+}
+
+test "a crossing under the sample's sixth bundle moves that drop, and no other" {
+  var survey = sample_survey()
+  before = report_for(survey)
+  expect before.drops.map(drop => drop.at + 1)
+    == [65, 154, 627, 761, 1073, 1413, 1587, 2106, 2134, 2473, 2517, 2904, 3127]
+  for number in 1408..=1414 { survey.ties[number - 1].is_locked = true }
+  report = report_for(survey)
+  expect report.drops.map(drop => drop.at + 1)
+    == [65, 154, 627, 761, 1073, 1415, 1587, 2106, 2134, 2473, 2517, 2904, 3127]
+  expect report.drops.map(drop => drop.serves) == before.drops.map(drop => drop.serves)
+  expect report.drops[5].serves.size == 14 and report.list.size == 175
+}
+
+test "the longest bridge takes a bundle at each end, if no drop beside it reaches across" {
+  var ties = sketch("w".repeat(10_000))
+  for at in 0..10_000 {
+    if 100 <= at < 9900 { ties[at].is_locked = true } else { ties[at].is_pinned = true }
+  }
+
+  survey = Survey { name: "", ties, spacing: 10, bundle_size: 200, longest_carry: 5280 }
+  expect report_for(survey).drops.map(drop => drop.at) == [49, 9949]
 }
