@@ -56,12 +56,38 @@ pub spec fn is_unlocked(ties: [Tie], at: Int) -> Bool {
   0 <= at < ties.size and not ties[at].is_locked
 }
 
+pub spec fn is_best_placed(drop: Drop, ties: [Tie], carry: Int) -> Bool {
+  every rival in 0..ties.size { is_no_better(rival, drop, ties, carry) }
+}
+
+// Another tie that the bundle could go at means more carrying, or as much and a higher number.
+spec fn is_no_better(rival: Int, drop: Drop, ties: [Tie], carry: Int) -> Bool {
+  if is_unlocked(ties, rival) and every tie in drop.serves { (tie - rival).abs() <= carry } {
+    (own, other) = (carrying_from(drop.at, drop.serves), carrying_from(rival, drop.serves))
+    own < other or (own == other and drop.at <= rival)
+  }
+}
+
+spec fn carrying_from(at: Int, group: [Size]) -> Int { group.sum(tie => (tie - at).abs()) }
+
+// The carrying falls at each step up to the middle tie, and never falls after it.
+proof fn is_least_at_the_middle(group: [Size], low: Int, high: Int) {
+  require group.size > 0 and is_ascending(group) and low < high
+
+  spec middle = group[(group.size - 1) / 2]
+  claim if high <= middle { carrying_from(high, group) < carrying_from(low, group) }
+  claim if middle <= low { carrying_from(low, group) <= carrying_from(high, group) }
+
+  if group.size > 2 { is_least_at_the_middle(group[1..group.size - 1], low, high) }
+}
+
 // The cuts that `best_cuts` finds aren't proved, so a bundle only follows it while it can hold and
 // reach the ties.
 pub fn place_drops(list: [Size], ties: [Tie], bundle_size: BundleSize, carry: Size) -> List<Drop> {
   proved require is_ascending(list) and every at in list { is_unlocked(ties, at) }
   claim supplies(result, list, bundle_size, carry)
   claim every drop in result { is_unlocked(ties, drop.at) }
+  claim every drop in result { is_best_placed(drop, ties, carry) }
 
   // The crew never runs out of ties.
   claim result.size * bundle_size >= list.size
@@ -71,6 +97,9 @@ pub fn place_drops(list: [Size], ties: [Tie], bundle_size: BundleSize, carry: Si
   var drops = List<Drop>(), from: Size = 0
   while from < list.size {
     invariant from <= list.size and supplies(drops, list[..from], bundle_size, carry)
+    invariant every drop in drops {
+      is_unlocked(ties, drop.at) and is_best_placed(drop, ties, carry)
+    }
 
     var to = from + 1
     while to < min(cuts[from].to, list.size) and fits(reaches[from..to + 1], bundle_size) {
@@ -79,7 +108,9 @@ pub fn place_drops(list: [Size], ties: [Tie], bundle_size: BundleSize, carry: Si
       to += 1
     }
 
-    drops.push(Drop { at: drop_point(reaches[from..to]), serves: list[from..to] })
+    drop = Drop { at: drop_point(reaches[from..to]), serves: list[from..to] }
+    proof no_tie_is_better(drop, reaches[from..to], ties, carry)
+    drops.push(drop)
     from = to
   }
 
@@ -89,18 +120,58 @@ pub fn place_drops(list: [Size], ties: [Tie], bundle_size: BundleSize, carry: Si
 // A tie on the list, with the lowest and the highest tie that its bundle could be dropped at.
 data Reach { at: Size, lowest: Size, highest: Size }
 
-// A listed tie isn't locked, so it always has somewhere for its bundle.
 fn reaches_of(list: [Size], ties: [Tie], carry: Size) -> List<Reach> {
-  var unlocked = List<Size>()
-  for at, tie in ties {
-    if not tie.is_locked { unlocked.push(at) }
+  proved require every at in list { is_unlocked(ties, at) }
+  claim result.size == list.size
+  claim every index, reach in result {
+    reach.at == list[index] and is_true_reach(reach, ties, carry)
   }
 
-  list.map(at => Reach {
-    at,
-    lowest: unlocked[unlocked.partition_point(place => place < at - carry)],
-    highest: unlocked[unlocked.partition_point(place => place <= at + carry) - 1],
-  })
+  claim never panics
+
+  unlocked = unlocked_places(ties)
+  list.map(at => reach_of(at, unlocked, carry))
+}
+
+// A listed tie isn't locked, so it always has somewhere for its bundle.
+fn reach_of(at: Size, unlocked: [Size], carry: Size) -> Reach {
+  proved require is_ascending(unlocked) and unlocked.has(at)
+  claim result.at == at and unlocked.has(result.lowest) and unlocked.has(result.highest)
+  claim at - carry <= result.lowest and result.highest <= at + carry
+  claim every place in unlocked {
+    if (place - at).abs() <= carry { result.lowest <= place <= result.highest }
+  }
+
+  claim never panics
+
+  from = unlocked.partition_point(place => place < at - carry)
+  to = unlocked.partition_point(place => place <= at + carry)
+  Reach { at, lowest: unlocked[from], highest: unlocked[to - 1] }
+}
+
+fn unlocked_places(ties: [Tie]) -> List<Size> {
+  claim is_ascending(result) and every at in result { is_unlocked(ties, at) }
+  claim every at in 0..ties.size {
+    if is_unlocked(ties, at) { result.has(at) }
+  }
+
+  var places = List<Size>()
+  for at, tie in ties {
+    if not tie.is_locked { places.push(at) }
+  }
+
+  places
+}
+
+spec fn is_true_reach(reach: Reach, ties: [Tie], carry: Int) -> Bool {
+  is_unlocked(ties, reach.lowest)
+    and is_unlocked(ties, reach.highest)
+    and reach.at - carry <= reach.lowest <= reach.at <= reach.highest <= reach.at + carry
+    and every place in 0..ties.size {
+      if is_unlocked(ties, place) and (place - reach.at).abs() <= carry {
+        reach.lowest <= place <= reach.highest
+      }
+    }
 }
 
 fn fits(group: [Reach], bundle_size: BundleSize) -> Bool {
@@ -114,6 +185,22 @@ fn drop_point(group: [Reach]) -> Size {
 
   middle = group[(group.size - 1) / 2].at
   min(max(middle, group[group.size - 1].lowest), group[0].highest)
+}
+
+proof fn no_tie_is_better(drop: Drop, group: [Reach], ties: [Tie], carry: Size) {
+  require is_ascending(drop.serves) and group.size == drop.serves.size
+  require every index, reach in group {
+    reach.at == drop.serves[index] and is_true_reach(reach, ties, carry)
+  }
+
+  require group.size > 0 and drop.at == drop_point(group)
+  claim is_best_placed(drop, ties, carry)
+
+  prove every rival in 0..ties.size { is_no_better(rival, drop, ties, carry) } by {
+    if rival != drop.at {
+      is_least_at_the_middle(drop.serves, min(rival, drop.at), max(rival, drop.at))
+    }
+  }
 }
 
 // The best way to serve the rest of a list: where its first bundle stops, and what it takes in all.

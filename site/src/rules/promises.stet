@@ -1,5 +1,6 @@
 // What a report promises an inspector. These are about rows, stretches and joints as wording.stet
 // has them, so a tie that the checks overlook would break a proof here. None of this is built.
+import ./bundles { is_best_placed }
 import ./checks { Check, Rule, all_checks, breaches }
 import ./findings { Finding, is_tight, sums_up }
 import ./limits { Limits }
@@ -227,6 +228,24 @@ pub proof fn leaves_no_crew_short(
       and (mark.tie - deliveries[mark.bundle - 1].tie).abs() * survey.spacing.units
         <= survey.longest_carry * 12 * 100
   }
+}
+
+// Nobody is told to leave a bundle under a crossing or on a bridge.
+pub proof fn leaves_no_bundle_in_the_road(survey: Survey, report: Report, lines: List<Delivery>) {
+  require report_for(survey) returns _ and report_for(survey) == report
+  require lists.deliveries(survey, report) returns _ and lists.deliveries(survey, report) == lines
+  claim every line in lines {
+    1 <= line.tie <= survey.ties.size and not survey.ties[line.tie - 1].is_locked
+  }
+}
+
+// No unlocked tie would serve a bundle's marks better. Extras have no say, since they move no
+// bundle.
+pub proof fn drops_each_bundle_at_its_best(survey: Survey, report: Report) {
+  require not survey.uses_spares and report_for(survey) returns _ and report_for(survey) == report
+  claim every drop in report.drops { is_best_placed(drop, survey.ties, survey.carry()) }
+
+  prove report.drops == drops_for(survey, report.required)
 }
 
 // Track that's called clear, as found or after the work, has been entered to its end and has no

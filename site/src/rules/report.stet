@@ -1,10 +1,10 @@
 // All that the page works out from a survey. The views only draw this.
-import ./bundles { Drop, is_ascending, place_drops, supplies }
+import ./bundles { Drop, is_ascending, is_unlocked, place_drops, supplies }
 import ./checks { all_checks, breaches }
 import ./cover { is_within, tally }
 import ./favor
 import ./findings { Finding, gather, holds, includes, sums_up }
-import ./plan { choose, does_the_job, is_exhausted, renewed }
+import ./plan { choose, does_the_job, is_allowed, is_exhausted, renewed }
 import ./spares { may_be_extra, only_adds, takes_the_best, with_extras }
 import ./survey { Survey }
 import ./track { Tie }
@@ -74,8 +74,9 @@ pub fn report_for(survey: Survey) -> Report {
   claim supplies(result.drops, result.list, survey.bundle_size, survey.carry())
   claim result.drops.size * survey.bundle_size >= result.list.size
 
-  // None is dropped beyond the end of the track.
+  // None is dropped beyond the end of the track, or at a locked tie.
   claim every drop in result.drops { drop.at < survey.ties.size }
+  claim every drop in result.drops { is_unlocked(survey.ties, drop.at) }
 
   // No survey causes a panic, unless it's in the two searches that are only tested.
   claim never panics except [
@@ -101,10 +102,11 @@ pub fn report_for(survey: Survey) -> Report {
 
 // The bundles are placed before any thought is given to their spares.
 pub fn drops_for(survey: Survey, required: [Bool]) -> List<Drop> {
-  proved require required.size == survey.ties.size
+  proved require is_allowed(required, survey.ties)
   spec list = result.flat_map(drop => drop.serves)
   claim is_ascending(list) and supplies(result, list, survey.bundle_size, survey.carry())
   claim result.size * survey.bundle_size >= list.size
+  claim every drop in result { is_unlocked(survey.ties, drop.at) }
   claim every at in 0..required.size {
     if required[at] { list.has(at) }
   }
