@@ -59,8 +59,9 @@ Locked ties are under crossings and on bridges, so **no bundle is dropped at a l
   on the list.
 - One bundle may serve marks on both sides of locked ties. If every tie within the longest carry of
   them all is locked, they take more than one.
-- Locks that are under no drop move none, unless they change the list. Locking the tie under a drop
-  moves it at once, and Undo moves it back. Spares are measured from where it's now dropped.
+- Locking the tie under a drop moves the drop at once, and Undo moves it back. That can shift marks
+  between bundles, or take another bundle. Spares are measured from where a bundle is now dropped.
+- Locking ties that are under no drop moves none, unless it changes the list.
 
 ## Pins
 
@@ -140,6 +141,9 @@ about a report, and promises.stet joins the two and carries them on to the crew'
   used and spare add up to one bundle, with no spare below zero. It's dropped among its own ties,
   and so on the track. All of that counts the extras. The tie numbers, feet and conditions on both
   lists are right, and so is each mark's note of Pinned or Extra.
+- **No bundle is dropped at a locked tie,** with or without spares. Extras aside, no other unlocked
+  tie within the longest carry of a bundle's marks means less carrying, or as little with a lower
+  number. Which marks share a bundle is only tested.
 - **No half-entered survey is called clear.** The verdict behind both all-clears is "clear" only if
   every tie is entered and there's no breach. There's a notice just when some ties aren't entered.
 - **How far a survey is entered never changes its breaches, list or bundles.** A stroke of Sound, Worn
@@ -162,9 +166,9 @@ and it isn't proved to end.
 
 Two searches aren't proved, so proved code checks what they propose. One swaps worn ties on the list
 for failed ones, and is ignored unless its list is as good. The other shares the list among bundles,
-and is followed only while a bundle can hold and reach its ties. Each number that's typed, opened or
-loaded is checked against its range, and a survey is refused if a tie that isn't entered isn't sound,
-or if a sound or locked tie is pinned.
+and is followed only while a bundle can hold its ties and reach them from one that isn't locked. Each
+number that's typed, opened or loaded is checked against its range, and a survey is refused if a tie
+that isn't entered isn't sound, or if a sound or locked tie is pinned.
 
 ## What's only tested
 
@@ -172,7 +176,8 @@ or if a sound or locked tie is pinned.
   with every possible choice on small tracks. The search has a limit on its work, which miles of
   track in unbroken breach can reach. The list is then as short, but may have more worn ties.
 - The drops use the fewest bundles, and then the least carrying, of any way to cut the list into
-  runs of neighbors. That's compared with a slow search.
+  runs of neighbors. That's compared with a slow search, which tries every tie that isn't locked.
+- Where a plan that ignored the locks would drop no bundle at a locked tie, the drops are that plan's.
 - Breaches that overlap are merged into one finding. That, a finding's place and problem in words,
   the reasons beside each mark, and whether locked ties are all that's in the way of a limit are
   compared with a slow model of the rules above.
