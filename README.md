@@ -117,50 +117,67 @@ The brief leaves these open. They're the choices to check against your railroad'
 
 ## What's proved
 
-These hold for every track and every set of limits, whenever the page works out a report. They're in
-site/src/rules. wording.stet defines a breach as an inspector would, report.stet gathers the claims
-about a report, and promises.stet joins the two and carries them on to the crew's lists.
+These hold for every track and every set of limits. They're about the answers that the page works out
+from a survey. **Getting your clicks and keys into the survey is only tested, and so is drawing,
+printing or exporting the answers.** REVIEWS.md has cases where a touch or a click paints a tie that
+you didn't mean to.
 
-- **Every stretch is checked.** Each row that's too long and each weak stretch lies within a
-  finding, wherever it starts. Each weak joint has a finding on exactly its own ties.
-- **A finding is no wider than its breaches.** A row is one whole run of failed ties, and each tie
-  of a stretch's finding is in a weak stretch. It has the limit and the sound ties of a real breach,
-  and no breach is worse than its finding says. On a curve, each value is the stricter one entered,
-  and a row that reaches a curve is never quoted a looser limit than the curve's.
+Breaches:
+
+- **Every stretch is checked.** Each failed row that's too long, each weak stretch and each weak joint
+  is reported, wherever it starts.
+- **Only real breaches are reported.** A row is given whole, and a joint with just its own ties. Weak
+  stretches may be reported together, with the limit and the count of the worst, and every tie of
+  that range is in one of them.
+- **A curve gets the stricter value** of the two that you entered. A row that reaches a curve is never
+  quoted a looser limit than the curve's.
+- **Pins and spares change no breach,** as the track was found or after the work. That the breaches
+  are grouped in the same way is only tested.
+
+The list:
+
 - **The list clears every limit, or the limit is named.** Every tie under a "Can't be met" is sound,
   locked or on the list. Every pinned tie is listed, and no sound or locked one is.
-- **Extras aside, no shorter list has the pins and does that.** A crew may skip any of the extras,
-  and the rest of the list still does it.
-- **Using spares only adds extras.** It never adds or moves a bundle, or takes a tie from one. An
-  extra is a failed tie that isn't locked or pinned, and there are none with the box off. A tie that
-  a bundle could take is left only if the bundle is used up, on extras that go before it.
-- **Pins and spares change no breach,** as the track was found or after the work. That the findings
-  which gather those breaches come out the same is only tested.
-- **The bundles hold enough.** The marking list has each listed tie once, in walking order, under
-  the bundle that serves it and within the longest carry. A bundle's ties used are its marks, and
-  used and spare add up to one bundle, with no spare below zero. It's dropped among its own ties,
-  and so on the track. All of that counts the extras. The tie numbers, feet and conditions on both
-  lists are right, and so is each mark's note of Pinned or Extra.
-- **No bundle is dropped at a locked tie,** with or without spares. Extras aside, no other unlocked
-  tie within the longest carry of a bundle's marks means less carrying, or as little with a lower
-  number. Which marks share a bundle is only tested.
-- **No half-entered survey is called clear.** The verdict behind both all-clears is "clear" only if
-  every tie is entered and there's no breach. There's a notice just when some ties aren't entered.
-- **How far a survey is entered never changes its breaches, list or bundles.** A stroke of Sound, Worn
-  or Failed enters the ties up to its furthest, and no others. No other brush enters a tie, nor does
-  a new length, and neither makes a tie that's kept have to be entered again.
-- **The spreadsheet leaves nothing out.** It has a row for any ties that aren't entered, and for each
-  limit that can't be met, each drop and each mark. Their order and their cells are only tested.
-- **Editing changes only what it should.** A stroke paints every tie that it spans and no other, or
-  for a joint just the last, and leaves their other marks alone, except that a tie loses its pin
-  when it's made sound or locked. Pin skips the ties that can't be pinned. A new length keeps the ties
-  that fit. A new track is all sound, with a joint at the first one given and at each rail's length
-  after it.
-- **Cutting a range to one row of the screen** covers just those of its ties that are in that row.
+- **No shorter list would do,** if it has to have the pins. Extras aren't counted in that, and a crew
+  may skip any of them without leaving another breach.
+- **Using spares only adds extras.** It never adds or moves a bundle, or takes a mark from one. An
+  extra is a failed tie that isn't locked or pinned, and there are none with the box off. Extras are
+  taken in the order given under Spares, until the bundle is used up or has no tie left to take.
 
-The proofs stop at the values that the views are given, and at the stroke that they make. They don't
-show that a report is always finished: it's proved not to panic except in the two searches below,
-and it isn't proved to end.
+Bundles:
+
+- **The bundles hold enough,** extras included. Each listed tie is marked once, in walking order,
+  under a bundle that has a tie for it within the longest carry. A bundle's ties used and spare add up
+  to one bundle.
+- **No bundle is dropped at a locked tie,** or outside the range of its own marks.
+- **Each bundle is at the best tie for its marks,** extras aside. Of the unlocked ties within the
+  longest carry of them all, that's the one with the least carrying, and then the lowest number. That
+  the fewest bundles are used, and which marks share one, is only tested.
+- **Each mark and each drop has the right tie number and feet.** A mark also has the right condition,
+  and the right note of Pinned or Extra.
+- **A spreadsheet row is made for each drop, each mark and each "Can't be met",** and for any ties that
+  aren't entered. Their order, their cells and writing them to the file are only tested.
+
+Entering and editing:
+
+- **Track is called clear only if every tie is entered and there's no breach.** There's a notice just
+  when some ties aren't entered. A tie that you skipped counts as entered once you paint one beyond it.
+- **Sound, Worn and Failed enter the ties up to the furthest one painted,** and no others. No other
+  brush enters a tie, and nor does changing the number of ties. How far a survey is entered never
+  changes its breaches, list or bundles.
+- **A stroke changes only the ties from its first to its last,** or for a joint just the last. It
+  paints them all, except that Pin skips those that can't be pinned. It changes nothing else about
+  them, except that a tie loses its pin when it's made sound or locked.
+- **Changing the number of ties keeps those that fit,** and they stay entered if they were. A new
+  track is all sound, with a joint at the first tie given and at each rail's length after it.
+- **A highlight that spans two rows of the screen is cut at the right ties.**
+
+It isn't proved that the page always comes to an answer. Working one out is proved not to crash,
+except in the two searches below, but it isn't proved to end.
+
+The claims are in site/src/rules. wording.stet defines a breach as an inspector would, report.stet
+gathers the claims about the answers, and promises.stet joins the two and carries them on to the
+crew's lists.
 
 ## What's checked on every call
 
@@ -178,9 +195,9 @@ that isn't entered isn't sound, or if a sound or locked tie is pinned.
 - The drops use the fewest bundles, and then the least carrying, of any way to cut the list into
   runs of neighbors. That's compared with a slow search, which tries every tie that isn't locked.
 - Where a plan that ignored the locks would drop no bundle at a locked tie, the drops are that plan's.
-- Breaches that overlap are merged into one finding. That, a finding's place and problem in words,
-  the reasons beside each mark, and whether locked ties are all that's in the way of a limit are
-  compared with a slow model of the rules above.
+- Breaches that overlap are reported as one. That, a breach's place and problem in words, the reasons
+  beside each mark, and whether locked ties are all that's in the way of a limit are compared with a
+  slow model of the rules above.
 - The other wording, such as the range of marks beside a bundle, and the ties that the notice names.
 - All that's drawn, printed or exported, including the four figures at the top. The screen, the
   printout and the spreadsheet are compared on drawn tracks, and after drawn runs of edits.
