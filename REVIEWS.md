@@ -86,3 +86,76 @@ Each was tried, with the starting limits. README.md names all but the last two.
   get "Can't be met". README.md says only that such a track is checked whole.
 - **A reload puts the cursor back on tie 1,** and not where entering stopped. Type FFFFSW, reload, and
   go on with SSSS without looking up: the four failed ties are now sound.
+
+## 2027-01-08, a second review, at e8d380d
+
+The code is the same as above, so those bugs stand. This review looked elsewhere, and found four more.
+None is in the planning.
+
+### What was tried
+
+The built page, in headless Chromium, at 1280×900 unless a case says otherwise. Touch and high
+contrast were emulated.
+
+- 300 drawn surveys with pins, with spares off and on, against a model written from README.md: what
+  can't be met, the extras, and each mark and its feet on the printout and in the spreadsheet. On the
+  150 smallest, no other list was shorter or took out more failed ties. All agreed.
+- Printing to PDF, with bundles of 200 and with 10,000 marks. Searching, sorting and paging the lists.
+- Numbers such as `3,250`, `2,5` and `19 1/2`, mistakes in **New survey**, and ten odd or damaged
+  files. Each was read rightly or refused.
+- Storage that's full, blocked or cleared, Back after another tab's edit, and a reload straight after
+  typing. Pinching, turning the screen, short windows, and keys while a dialog is open.
+- A whole mile typed in, 3,000 random clicks, drags and keys with no panic, and 10,000 ties that are
+  all pinned or all joints. A key took 0.6 seconds at worst.
+
+### Bugs, worst first
+
+1. **Ctrl+Z after shortening the track puts the number back, but not the ties.**
+   - Input: the sample. Type 325 in **Number of ties**, and press Enter. The page says "Took 2,925
+     ties off the end. You can undo that." Press Ctrl+Z, and then click **Breaches**.
+   - Right: the survey is back, with 52 breaches and 175 ties to replace. The message offers Undo, and
+     the help gives Ctrl+Z as its key.
+   - Seen: the field reads 3250 again, but the track still has 325 ties, however often she presses
+     Ctrl+Z. The click then adds 2,925 blank ties, and that's saved: 7 breaches, and 31 to replace.
+     Their conditions, curves, joints and locks are gone. The notice does say that they aren't entered.
+   - It now takes two more Undos, and the first cuts the track to 325 again. After a reload, nothing
+     brings the ties back.
+
+2. **A click straight after a number that's refused paints the next tie.**
+   - Input: 300 sound ties, all entered, with scroll bars that take up room. Type 19.125 in **Tie
+     spacing**, or 300 in **Ties in a bundle**, and don't press Enter. Click the middle of tie 145.
+   - Right: the number is refused, and tie 145 is failed.
+   - Seen: the refusal appears, the window gains a scroll bar, and tie 146 is failed. 145 stays sound.
+     It was off by one at each tie tried from 131 to 149. Unlike bug 4 above, the survey's length and
+     its notice don't change.
+   - While the refusal shows, the sample also prints with a blank third page.
+
+3. **A click on a button straight after typing a number of ties is lost.**
+   - Input: 300 sound ties, all entered. Type 400 in **Number of ties**, and don't press Enter. Click
+     the **Sound** brush, and then tie 5.
+   - Right: the brush is Sound, and tie 5 stays sound.
+   - Seen: the buttons move down under the pointer, the brush is still Failed, and tie 5 is failed. A
+     click on **Undo** after bug 1's Ctrl+Z is lost too. Bug 4 above has the same first step.
+
+4. **With a high-contrast theme, the track has no ties.**
+   - Input: the sample, with `forced-colors: active`, as a Windows contrast theme sets it
+     (`Emulation.setEmulatedMedia`). Light and dark are alike.
+   - Right: each tie's condition can be seen, and so can the ties to replace. That's SPEC.md's first line.
+   - Seen: rails, joints and the outlines of breaches, with no ties, locks or dots. Painting
+     can't be checked by eye. Five of the key's signs are blank, and the chosen brush's name
+     can't be read.
+
+### For the owner to decide
+
+Each was tried, and README.md names none of them.
+
+- **A drag that leaves the track paints rows that are out of sight.** Scroll until tie 501 is at the
+  top, press on tie 510, and let go over the overview. Ties 410–510 are failed, and the track doesn't
+  scroll to show the first 91. Dragging away is a common way to call a stroke off.
+- **Clearing the browser's site data takes the survey from an open tab too.** The sample appears in
+  its place with no message, and Undo doesn't bring it back, so there's no chance to save a file.
+- **Typing doesn't go on after "Raise the number of ties to go on".** Type 20 there, Enter, and FFFF.
+  The field reads `20ffff`, and no tie is painted. She has to leave the field first, and a click on
+  the track paints a tie and moves the cursor.
+- **Only the printout's first page names the survey.** The page adds no name or page number to the
+  others, and the spreadsheet has the name only as its file's, and none of the limits.
