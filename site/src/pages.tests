@@ -30,6 +30,11 @@ pub fn open_survey(survey: Survey, row_length: Int = 50) -> BrowserTab {
   tab
 }
 
+pub fn saved_survey(tab: BrowserTab) -> Survey {
+  text = tab.stored(:unsent, "survey") else tab.stored(:local, "survey") else ""
+  json.try_decode<Survey>(text) else panic("no survey is saved")
+}
+
 // How many ties the page has drawn in its first row.
 pub fn ties_in_row(tab: BrowserTab) -> Int { tab.count(css(".ties:has([data-tie='1']) .tie")) }
 
