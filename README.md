@@ -31,6 +31,15 @@ before it replaces the survey, and refuses a file that has a field it doesn't kn
 Only Undo brings back a survey that's been replaced or shortened. If the saved one can't be read, the
 page says so, and has no way to get it back. Text that's still in a field is lost at a reload.
 
+## Keys, clicks and touches
+
+**After Undo or Redo, each setting shows the value that the list is worked out from.**
+
+- In a setting's field, or the survey's name, Ctrl+Z and Ctrl+Shift+Z do what the buttons do.
+- While that field holds typing that hasn't counted, or a refused entry, Ctrl+Z takes back all of
+  that and nothing else, and Ctrl+Shift+Z does nothing. Typing that's taken back can't be redone.
+- Fields in dialogs, and a list's search, keep the browser's own undo, which never reaches a setting.
+
 ## How far a survey is entered
 
 Many inspectors paint only the bad ties, so a survey remembers how far it has been entered.

@@ -1,6 +1,7 @@
 import widgets/tabs
 import widgets/toasts
 import widgets/tooltips
+import ./fields
 import ./keys
 import ./screen { Tab }
 import ./views/breach_list { BreachList }
@@ -19,7 +20,7 @@ view Page() {
   live shown_ties = if screen.shows_after { desk.report.after } else { desk.survey.ties }
 
   <div on.keydown={keys.press(event)}>
-    <div class="app">
+    <div class="app" on.keydown={fields.press(event)}>
       <Masthead/>
       <main>
         if desk.is_unreadable {

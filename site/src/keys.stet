@@ -59,6 +59,12 @@ pub fn press(event: KeyEvent) {
   if @listener.press(event, commands) is some(action) { run(action) }
 }
 
+// The listener leaves these two keys to a field, so a setting's field asks for them itself.
+pub fn undo_or_redo(event: KeyEvent) -> Action? {
+  pressed = try shortcuts.keys_of(event)
+  page_commands.first_where(it => it.id is :undo | :redo and it.keys == pressed)?.id
+}
+
 // For a control that moves by the left and right arrows, so that the cursor doesn't move too.
 pub fn keep_arrows(event: KeyEvent) {
   if event.key is "ArrowLeft" | "ArrowRight" { event.stop_propagation() }

@@ -74,13 +74,14 @@ test "whatever is typed and undone in a field, each setting shows what the surve
   var rng = random.new(index)
   rng.shuffle(edit steps)
   for turn, step in [Step.count, :count, :undo_key] + steps {
-    (fresh, shown) = ("{30 + turn}", tab.value(field))
+    fresh = if field == "Tie spacing, inches" { "{30 + turn}.25" } else { "{30 + turn}" }
+    shown = tab.value(field)
     match step {
       :count => {
         enter(tab, field, fresh)
         done.push(replace(edit now, saved_survey(tab)))
         undone.clear()
-        expect tab.value(field).starts_with(fresh)
+        expect tab.value(field) == fresh
       }
       :retype => enter(tab, field, shown)
       :take_back => {

@@ -39,6 +39,7 @@ pub view Settings() {
           min="1"
           max="200"
           value={@limits.stretch}
+          data-counted={@limits.stretch}
           on.change={desk.change(it => it.limits.stretch = value)}
         />
       </label>
@@ -49,6 +50,7 @@ pub view Settings() {
           min="0"
           max="200"
           value={@limits.joint_reach}
+          data-counted={@limits.joint_reach}
           on.change={desk.change(it => it.limits.joint_reach = value)}
         />
       </label>
@@ -91,6 +93,7 @@ view CountField(label: Str, count: TieCount, on.change: TieCount) {
     max="200"
     aria-label={label}
     value={count}
+    data-counted={count}
     on.change={on.change(value)}
   />
 }
@@ -105,6 +108,7 @@ view Delivery() {
         min="1"
         max="200"
         value={desk.survey.bundle_size}
+        data-counted={desk.survey.bundle_size}
         on.change={desk.change(it => it.bundle_size = value)}
       />
     </label>
@@ -115,6 +119,7 @@ view Delivery() {
         min="0"
         max="5280"
         value={desk.survey.longest_carry}
+        data-counted={desk.survey.longest_carry}
         on.change={desk.change(it => it.longest_carry = value)}
       />
     </label>
@@ -145,7 +150,12 @@ view Measurements() {
     <h2>"This track"</h2>
     <label>
       "Number of ties"
-      <input inputmode="numeric" value={Int(desk.survey.ties.size)} on.change={resize(value)}/>
+      <input
+        inputmode="numeric"
+        value={Int(desk.survey.ties.size)}
+        data-counted={desk.survey.ties.size}
+        on.change={resize(value)}
+      />
     </label>
     <label>
       "Tie spacing, inches"
@@ -155,6 +165,7 @@ view Measurements() {
         max="60"
         step="0.01"
         value={desk.survey.spacing}
+        data-counted="{desk.survey.spacing}"
         on.change={desk.change(it => it.spacing = value)}
       />
     </label>
