@@ -40,6 +40,14 @@ page says so, and has no way to get it back. Text that's still in a field is los
   that and nothing else, and Ctrl+Shift+Z does nothing. Typing that's taken back can't be redone.
 - Fields in dialogs, and a list's search, keep the browser's own undo, which never reaches a setting.
 
+**A tie is painted only if you aimed at it.**
+
+- A finger does nothing until it lifts, or has moved 15 pixels. If it has gone further sideways than
+  up or down by then, it paints, and may go on to other rows. Otherwise it scrolls, and changes
+  nothing but the view. If it lifts within 10 pixels, it's a tap. The overview goes by the same rule,
+  and a pen counts as a finger.
+- If a second finger comes down before the first has begun to paint, neither paints.
+
 ## How far a survey is entered
 
 Many inspectors paint only the bad ties, so a survey remembers how far it has been entered.

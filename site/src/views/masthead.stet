@@ -11,7 +11,8 @@ pub view Masthead() {
     <input
       aria-label="Survey name"
       placeholder="Name this track"
-      value={desk.survey.name} data-counted={desk.survey.name}
+      value={desk.survey.name}
+      data-counted={desk.survey.name}
       on.change={desk.change(it => it.name = value)}
     />
     <button class="ghost" aria-label="New survey" on.click={@is_starting = true}>

@@ -1,5 +1,6 @@
 // The whole track at a glance: how bad its ties are, where it's in breach, and where bundles go.
 import ../desk
+import ../pointer
 import ../rules/findings { Finding }
 import ../rules/track { Tie }
 import ../screen
@@ -14,6 +15,7 @@ pub view Overview(ties: [Tie], findings: [Finding]) {
   var is_dragging = false
 
   fn go_to(event: PointerEvent) {
+    if not pointer.is_aimed(event.id) { return }
     screen.show_tie((event.x / event.width * F64(@size)).floor().to_int_clamped(0, @size - 1))
   }
 
@@ -28,7 +30,10 @@ pub view Overview(ties: [Tie], findings: [Finding]) {
         go_to(event)
       }
       on.pointermove={if @is_dragging { go_to(event) }}
-      on.pointerup={@is_dragging = false}
+      on.pointerup={
+        if @is_dragging { go_to(event) }
+        @is_dragging = false
+      }
       on.pointercancel={@is_dragging = false}
     >
       // Across the picture, one unit is one tie.

@@ -1,6 +1,7 @@
 // The whole track, wrapped into rows that fit the window.
 import browser
 import ../desk
+import ../pointer
 import ../rules/brushes { Stroke }
 import ../rules/rows { RowLength }
 import ../screen
@@ -37,26 +38,41 @@ view Rows(row_length: RowLength) {
   // This is the pointer that's drawing the stroke, so that a second finger can't disturb it.
   var painter = 0
 
+  // This is the tie that was pressed, until it's known whether that was meant for it.
+  var pressed: Size? = none
+
   fn press(event: PointerEvent) {
-    at = tie_under(event, row_length)
-    if event.button != 0 or desk.stroke is not none or at >= desk.survey.ties.size { return }
+    if event.button != 0 or not pointer.is_pressing(event.id) { return }
+    @painter = event.id
+    @pressed = Size.of(tie_under(event, row_length))
+    begin()
+  }
+
+  fn begin() {
+    if not pointer.is_aimed(@painter) { return }
+    at = @pressed.take() else return
+    if at >= desk.survey.ties.size { return }
     desk.put_cursor(at)
     brush = screen.brush else return
-    @painter = event.id
 
     // Paint records what was found, and wouldn't show on a tie that's drawn as new.
     screen.show_after(false)
-    desk.begin_stroke(Stroke { brush, began: desk.cursor, ended: desk.cursor })
+    desk.begin_stroke(Stroke { brush, began: at, ended: at })
   }
 
   fn drag(event: PointerEvent) {
-    if desk.stroke is none or event.id != @painter { return }
+    if event.id != @painter { return }
+    begin()
+    if desk.stroke is none or not pointer.is_dragged(@painter) { return }
     desk.put_cursor(tie_under(event, row_length))
     desk.extend_stroke(desk.cursor)
   }
 
   fn release(event: PointerEvent) {
     if event.id != @painter { return }
+    drag(event)
+    @pressed = none
+    if not pointer.is_aimed(@painter) { return }
     desk.finish_stroke()
 
     // A sliding finger doesn't move the focus, and a typed limit counts once its field is left.
