@@ -115,6 +115,24 @@ test("a tap and a slide paint, however late the page hears", async tab => {
   assert.deepEqual(await failed(tab), [3, 38, 39, 40, 41, 42])
 })
 
+// The number of a tie that's well within view, and where it is.
+async function tie_in_view(tab) {
+  const tie = 40 * Math.floor((700 - await track_top(tab)) / 108) + 20
+  return [tie, await middle_of(tab, tie)]
+}
+
+test("a touch stops a glide and paints nothing, and a tap at rest paints", async tab => {
+  await start_survey(tab, 3250)
+  await tab.touch(...flick, [200, [400, 700]], [40])
+  await tab.rest()
+  assert.deepEqual(await failed(tab), [])
+  assert.match((await texts(tab, "main .notice p"))[0], /^Ties 1–3250 /)
+
+  const [tie, point] = await tie_in_view(tab)
+  await tap(tab, point)
+  assert.deepEqual(await failed(tab), [tie])
+})
+
 await with_browser(process.env.SITE, async open => {
   for (const { title, run } of tests) {
     try {
