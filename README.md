@@ -47,6 +47,8 @@ page says so, and has no way to get it back. Text that's still in a field is los
   nothing but the view. If it lifts within 10 pixels, it's a tap. The overview goes by the same rule,
   and a pen counts as a finger.
 - If a second finger comes down before the first has begun to paint, neither paints.
+- A glide is over once nothing has scrolled for 0.15 seconds and two more frames. A finger that comes
+  down sooner only stops it, even if it then holds or slides. A mouse isn't held back by a glide.
 
 ## How far a survey is entered
 
