@@ -30,6 +30,12 @@ pub fn open_survey(survey: Survey, row_length: Int = 50) -> BrowserTab {
   tab
 }
 
+pub fn open_sample() -> BrowserTab {
+  tab = test_tabs.open_tab("/")
+  tab.resize(1280, 900)
+  tab
+}
+
 pub fn saved_survey(tab: BrowserTab) -> Survey {
   text = tab.stored(:unsent, "survey") else tab.stored(:local, "survey") else ""
   json.try_decode<Survey>(text) else panic("no survey is saved")

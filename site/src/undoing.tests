@@ -1,19 +1,13 @@
 // Undo and Redo from inside a setting's field.
 import json
 import random
-import test_tabs { BrowserTab, css, open_tab }
-import ./pages { enter, figures, open_track, saved_survey }
+import test_tabs { BrowserTab, css }
+import ./pages { enter, figures, open_sample, open_track, saved_survey }
 import ./rules/sample { sample_survey }
 import ./rules/sketch { sketch }
 import ./rules/survey { Survey }
 
 with test_tabs
-
-fn open_sample() -> BrowserTab {
-  tab = open_tab("/")
-  tab.resize(1280, 900)
-  tab
-}
 
 test "Ctrl+Z in Number of ties brings back the ties that were cut off" {
   tab = open_sample()
