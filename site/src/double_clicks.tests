@@ -1,7 +1,11 @@
 // The second half of a double click, which may land on something that the first half brought.
-import test_tabs { BrowserTab, css }
-import ./pages { drawn, figures, open_sample, open_track, point_at_tie, saved_survey, ties_under }
+import json
+import test_tabs { BrowserTab, css, wait }
+import ./pages {
+  drawn, enter, figures, open_sample, open_track, point_at_tie, saved_survey, ties_under,
+}
 import ./rules/sketch { sketch }
+import ./rules/survey { Survey }
 
 with test_tabs
 
@@ -38,4 +42,76 @@ test "quick clicks that begin on the track all paint" {
   expect drawn(tab, "joint") == []
   tab.click("Undo")
   expect drawn(tab, "joint") == [40]
+}
+
+// Each of these is drawn over the track, or in its place.
+type Control =
+  | breach_link
+  | mark_link
+  | drop_link
+  | start
+  | cancel
+  | load_sample
+  | replace_it
+  | close_help
+  | dismiss
+
+// Brings a control into view, and returns its target.
+fn bring_up(tab: BrowserTab, control: Control) -> Text {
+  match control {
+    :breach_link => tab.click("Breaches")
+    :mark_link => tab.click("Marking list")
+    :drop_link => tab.click("Bundles")
+    :start | :cancel | :load_sample => tab.click("New survey")
+    :replace_it => pages.choose_file(tab, json.encode(Survey { name: "", ties: bad_track }))
+    :close_help => tab.click("All keys")
+    :dismiss => enter(tab, "Ties in a bundle", "0")
+  }
+
+  match control {
+    :breach_link => css("main .found-list li:nth-child(4) button")
+    :mark_link | :drop_link => "Show tie {if control == :mark_link { 153 } else { 203 }}"
+    :start => "Start"
+    :cancel => "Cancel"
+    :load_sample => "Load the sample"
+    :replace_it => "Replace it"
+    :close_help => "Close"
+    :dismiss => "Dismiss"
+  }
+}
+
+const bad_track = sketch(("FFF" + ".".repeat(47)).repeat(12))
+
+test "no double click or double tap that begins off the track paints, and a later click does" {
+  set_time_limit(120s)
+  (control, is_touch) = (each(Control.all), each(false, true))
+  tab = open_track(bad_track)
+  enter(tab, "Longest carry, feet", "0")
+  tab.reload()
+  before = saved_survey(tab)
+  tab.click(css(".brushes button", text: "Locked"))
+  target = bring_up(tab, control)
+  place = tab.bounding_box(target)
+  (x, y) = (place.x + place.width / 2.0, place.y + place.height / 2.0)
+  if is_touch {
+    tab.tap(target)
+    for _ in 0..2 {
+      wait(200ms)
+      tab.finger_down(css("html"), x + 6.0, y + 4.0)
+      tab.finger_up()
+    }
+  } else {
+    tab.double_click(target)
+  }
+
+  locked = saved_survey(tab).ties.count(tie => tie.is_locked)
+  if control is :start | :load_sample | :replace_it { tab.click("Undo") }
+  expect saved_survey(tab) == before and tab.is_disabled("Undo")
+  if tab.is_enabled("Redo") { tab.click("Redo") }
+
+  wait(1s)
+  tab.point_at(css("html"), x, y)
+  tab.pointer_down()
+  tab.pointer_up()
+  expect saved_survey(tab).ties.count(tie => tie.is_locked) == locked + 1
 }
