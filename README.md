@@ -49,6 +49,9 @@ page says so, and has no way to get it back. Text that's still in a field is los
 - If a second finger comes down before the first has begun to paint, neither paints.
 - A glide is over once nothing has scrolled for 0.15 seconds and two more frames. A finger that comes
   down sooner only stops it, even if it then holds or slides. A mouse isn't held back by a glide.
+- The second half of a double click or tap paints only if the first was on the track, and the track
+  hasn't moved since. The browser says what's a double click. A tap is a second one within half a
+  second and 40 pixels of the last.
 
 ## How far a survey is entered
 

@@ -1,6 +1,6 @@
 // The second half of a double click, which may land on something that the first half brought.
 import json
-import test_tabs { BrowserTab, css, wait }
+import test_tabs { BrowserTab, css }
 import ./pages {
   drawn, enter, figures, open_sample, open_track, point_at_tie, saved_survey, ties_under,
 }
@@ -65,7 +65,7 @@ fn bring_up(tab: BrowserTab, control: Control) -> Text {
     :start | :cancel | :load_sample => tab.click("New survey")
     :replace_it => pages.choose_file(tab, json.encode(Survey { name: "", ties: bad_track }))
     :close_help => tab.click("All keys")
-    :dismiss => enter(tab, "Ties in a bundle", "0")
+    :dismiss => for field in ["Ties in a bundle", "Ties in a stretch"] { enter(tab, field, "0") }
   }
 
   match control {
@@ -76,15 +76,15 @@ fn bring_up(tab: BrowserTab, control: Control) -> Text {
     :load_sample => "Load the sample"
     :replace_it => "Replace it"
     :close_help => "Close"
-    :dismiss => "Dismiss"
+    :dismiss => css("#notices p:first-child button")
   }
 }
 
 const bad_track = sketch(("FFF" + ".".repeat(47)).repeat(12))
 
-test "no double click or double tap that begins off the track paints, and a later click does" {
+test "no double click that begins off the track paints, and a later click does" {
   set_time_limit(120s)
-  (control, is_touch) = (each(Control.all), each(false, true))
+  control = each(Control.all)
   tab = open_track(bad_track)
   enter(tab, "Longest carry, feet", "0")
   tab.reload()
@@ -93,23 +93,12 @@ test "no double click or double tap that begins off the track paints, and a late
   target = bring_up(tab, control)
   place = tab.bounding_box(target)
   (x, y) = (place.x + place.width / 2.0, place.y + place.height / 2.0)
-  if is_touch {
-    tab.tap(target)
-    for _ in 0..2 {
-      wait(200ms)
-      tab.finger_down(css("html"), x + 6.0, y + 4.0)
-      tab.finger_up()
-    }
-  } else {
-    tab.double_click(target)
-  }
-
+  tab.double_click(target)
   locked = saved_survey(tab).ties.count(tie => tie.is_locked)
   if control is :start | :load_sample | :replace_it { tab.click("Undo") }
   expect saved_survey(tab) == before and tab.is_disabled("Undo")
   if tab.is_enabled("Redo") { tab.click("Redo") }
 
-  wait(1s)
   tab.point_at(css("html"), x, y)
   tab.pointer_down()
   tab.pointer_up()

@@ -5,18 +5,31 @@ import ./rules/gestures { Gesture }
 // A glide is over once nothing has scrolled for this long.
 const time_to_rest = 150ms
 
+// A finger that comes down this soon and this near after a tap, in milliseconds and pixels, is the
+// second half of a double tap.
+const double_tap_time = 500.0
+const double_tap_reach = 40.0
+
 data Press {
   id: Int = -1,
   is_mouse: Bool = false,
   x: F64 = 0.0,
   y: F64 = 0.0,
-  time: F64 = 0.0,
+  began: F64 = 0.0,
+  ended: F64? = none,
   gesture: Gesture = :unknown,
-  is_down: Bool = false,
+  is_repeat: Bool = false,
+  // Where the top of the track was, or none if the press was anywhere else.
+  track_top: F64? = none,
 }
 
+fn Press.is_down(self) -> Bool { @ended is none }
+
 // This is the latest, and is kept once it's over.
-var press = Press {}
+var press = Press { ended: 0.0 }
+
+// This is the `track_top` of the last press that wasn't a repeat, not counting the latest.
+var first_track_top: F64? = none
 
 // When the last glide ended, on the clock that events are stamped by.
 var came_to_rest = 0.0
@@ -24,6 +37,7 @@ var came_to_rest = 0.0
 // These are heard ahead of the views' own handlers.
 task follow_presses {
   window.on_pointerdown(event => begin(event), capture: true)
+  window.on_mousedown(event => note_button(event), capture: true)
   window.on_pointermove(event => follow(event), capture: true)
   window.on_pointerup(event => lift(event), capture: true)
   window.on_pointercancel(event => cancel(event), capture: true)
@@ -47,36 +61,55 @@ action glide() {
   @came_to_rest = await Window.next_frame()
 }
 
-pub fn is_pressing(id: Int) -> Bool { id == @press.id and @press.is_down }
+pub fn is_pressing(id: Int) -> Bool { id == @press.id and @press.is_down() }
 
-// Whether this pointer's press is known, by now, to be a click or a drag.
-pub fn is_aimed(id: Int) -> Bool { id == @press.id and @press.gesture is :click | :drag }
+// Whether the latest press is known, by now, to be a click or a drag on what's under it. The
+// second half of a double click is only aimed at the track if the first half found it there.
+pub fn is_aimed() -> Bool {
+  @press.gesture is :click | :drag
+    and (not @press.is_repeat or @press.track_top == @first_track_top)
+}
 
-pub fn is_dragged(id: Int) -> Bool { id == @press.id and @press.gesture == :drag }
+pub fn is_dragged() -> Bool { @press.gesture == :drag }
 
 fn begin(event: browser.PointerEvent) {
   // A second finger can't disturb a drag. Before one has begun, the two are taken for a pinch.
-  if @press.is_down and event.pointer_id != @press.id {
+  if @press.is_down() and event.pointer_id != @press.id {
     if @press.gesture == :unknown { @press.gesture = :scroll }
     return
   }
 
   if event.button != 0 { return }
+  if not @press.is_repeat { @first_track_top = @press.track_top }
   is_mouse = event.pointer_type == "mouse"
   @press = Press {
     id: event.pointer_id,
     is_mouse,
     x: event.client_x,
     y: event.client_y,
-    time: event.time_stamp,
-    gesture: if is_mouse { :drag } else { :unknown },
-    is_down: true,
+    began: event.time_stamp,
+    is_repeat: not is_mouse and follows_tap(event),
+    track_top: event.target_element?.closest(".rows")?.get_bounding_client_rect().top,
+  }
+}
+
+fn follows_tap(event: browser.PointerEvent) -> Bool {
+  ended = @press.ended else return false
+  @press.gesture != :scroll
+    and event.time_stamp - ended <= double_tap_time
+    and max((event.client_x - @press.x).abs(), (event.client_y - @press.y).abs()) <= double_tap_reach
+}
+
+// The browser counts a mouse's clicks, at the pace that the device is set to, but only says so here.
+fn note_button(event: MouseEvent) {
+  if @press.is_mouse and @press.gesture == :unknown {
+    @press = Press { ..@press, gesture: :drag, is_repeat: event.detail > 1 }
   }
 }
 
 // A busy page gets many moves as one, and may never be told that the browser took them to scroll.
 fn follow(event: browser.PointerEvent) {
-  if event.pointer_id != @press.id or not @press.is_down { return }
+  if event.pointer_id != @press.id or not @press.is_down() { return }
   if event.supports("getCoalescedEvents") {
     for move in event.get_coalesced_events() { note_place(move) }
   }
@@ -85,23 +118,24 @@ fn follow(event: browser.PointerEvent) {
 }
 
 fn lift(event: browser.PointerEvent) {
-  if event.pointer_id != @press.id or not @press.is_down { return }
-  @press.is_down = false
+  if event.pointer_id != @press.id or not @press.is_down() { return }
+  @press.ended = event.time_stamp
   note_place(event)
 }
 
 fn cancel(event: browser.PointerEvent) {
   if event.pointer_id != @press.id { return }
-  @press = Press { ..@press, gesture: :scroll, is_down: false }
+  @press = Press { ..@press, gesture: :scroll, ended: event.time_stamp }
   glide()
 }
 
 fn note_place(event: browser.PointerEvent) {
-  if @press.gesture == :unknown and (glide.running or @press.time < @came_to_rest) {
+  if @press.is_mouse { return }
+  if @press.gesture == :unknown and (glide.running or @press.began < @came_to_rest) {
     @press.gesture = :scroll
   }
 
   (across, down) = (event.client_x - @press.x, event.client_y - @press.y)
-  @press.gesture = @press.gesture.after_finger(across, down, not @press.is_down)
+  @press.gesture = @press.gesture.after_finger(across, down, not @press.is_down())
   if @press.gesture == :scroll { glide() }
 }

@@ -12,10 +12,10 @@ const pin_percent = 2.5
 
 pub view Overview(ties: [Tie], findings: [Finding]) {
   live size = ties.size
-  var is_dragging = false
+  var dragger: Int? = none
 
   fn go_to(event: PointerEvent) {
-    if not pointer.is_aimed(event.id) { return }
+    if not pointer.is_aimed() { return }
     screen.show_tie((event.x / event.width * F64(@size)).floor().to_int_clamped(0, @size - 1))
   }
 
@@ -25,16 +25,16 @@ pub view Overview(ties: [Tie], findings: [Finding]) {
       role="img"
       aria-label="The whole track. Click to go to a place on it."
       on.pointerdown={
-        if event.button != 0 { return }
-        @is_dragging = true
-        go_to(event)
+        if event.button == 0 and pointer.is_pressing(event.id) { @dragger = event.id }
       }
-      on.pointermove={if @is_dragging { go_to(event) }}
+      on.mousedown={if @dragger is not none { go_to(event) }}
+      on.pointermove={if event.id == @dragger { go_to(event) }}
       on.pointerup={
-        if @is_dragging { go_to(event) }
-        @is_dragging = false
+        if event.id != @dragger { return }
+        go_to(event)
+        @dragger = none
       }
-      on.pointercancel={@is_dragging = false}
+      on.pointercancel={@dragger = none}
     >
       // Across the picture, one unit is one tie.
       <svg viewBox="0 0 {@size} 130" preserveAspectRatio="none">

@@ -36,7 +36,7 @@ pub view Strip() {
 // The pointer is heard here and not on the ties, which come and go as the strip scrolls.
 view Rows(row_length: RowLength) {
   // This is the pointer that's drawing the stroke, so that a second finger can't disturb it.
-  var painter = 0
+  var painter: Int? = none
 
   // This is the tie that was pressed, until it's known whether that was meant for it.
   var pressed: Size? = none
@@ -45,11 +45,10 @@ view Rows(row_length: RowLength) {
     if event.button != 0 or not pointer.is_pressing(event.id) { return }
     @painter = event.id
     @pressed = Size.of(tie_under(event, row_length))
-    begin()
   }
 
   fn begin() {
-    if not pointer.is_aimed(@painter) { return }
+    if not pointer.is_aimed() { return }
     at = @pressed.take() else return
     if at >= desk.survey.ties.size { return }
     desk.put_cursor(at)
@@ -63,7 +62,7 @@ view Rows(row_length: RowLength) {
   fn drag(event: PointerEvent) {
     if event.id != @painter { return }
     begin()
-    if desk.stroke is none or not pointer.is_dragged(@painter) { return }
+    if desk.stroke is none or not pointer.is_dragged() { return }
     desk.put_cursor(tie_under(event, row_length))
     desk.extend_stroke(desk.cursor)
   }
@@ -71,8 +70,8 @@ view Rows(row_length: RowLength) {
   fn release(event: PointerEvent) {
     if event.id != @painter { return }
     drag(event)
-    @pressed = none
-    if not pointer.is_aimed(@painter) { return }
+    (@painter, @pressed) = (none, none)
+    if not pointer.is_aimed() { return }
     desk.finish_stroke()
 
     // A sliding finger doesn't move the focus, and a typed limit counts once its field is left.
@@ -85,9 +84,13 @@ view Rows(row_length: RowLength) {
     class="rows"
     style.--columns={row_length}
     on.pointerdown={press(event)}
+    on.mousedown={begin()}
     on.pointermove={drag(event)}
     on.pointerup={release(event)}
-    on.pointercancel={desk.cancel_stroke()}
+    on.pointercancel={
+      (@painter, @pressed) = (none, none)
+      desk.cancel_stroke()
+    }
   >
     for row in 0..desk.survey.ties.size.ceil_div(row_length) row_height 108 {
       <TrackRow start={row * row_length} length={row_length}/>

@@ -1,0 +1,40 @@
+#!/usr/bin/env node
+// A double tap that begins off the track paints nothing.
+import assert from "node:assert/strict"
+import { failed, figures, middle_of, run_tests, start_survey, tap, test } from "./support/tablet.mjs"
+
+// Each tap is a little way from the one before, as a finger's would be.
+async function tap_quickly(tab, [x, y], count) {
+  const taps = Array.from({ length: count }, (_, at) => [[150, [x + 6 * at, y + 4 * at]], [40]])
+  await tab.touch(...taps.flat())
+  await tab.rest()
+}
+
+for (const count of [2, 3]) {
+  test(`${count} taps on a breach's link only show its place`, async tab => {
+    await tap(tab, await tab.middle("[role=tab]", "Breaches"))
+    await tap_quickly(tab, await tab.middle("main li button", "Ties 121–124"), count)
+    assert.equal(await tab.read(`document.querySelector("[aria-label=Undo]").disabled`), true)
+    assert.match(await tab.read(`document.querySelector(".caption").textContent`), /^Tie 121 /)
+    assert.equal(await figures(tab), "52 175 13 1")
+  })
+}
+
+test("a double tap on Start paints nothing, and a later tap there does", async tab => {
+  await tap(tab, await tab.middle("button", "New survey"))
+  const start = await tab.middle("dialog .primary")
+  await tap_quickly(tab, start, 2)
+  assert.deepEqual(await failed(tab), [])
+  await tap(tab, start)
+  assert.equal((await failed(tab)).length, 1)
+})
+
+test("quick taps that begin on the track all paint", async tab => {
+  await start_survey(tab, 300)
+  const ties = [20, 21, 22], points = await Promise.all(ties.map(tie => middle_of(tab, tie)))
+  await tab.touch(...points.flatMap(point => [[80, point], [40]]))
+  await tab.rest()
+  assert.deepEqual(await failed(tab), ties)
+})
+
+await run_tests()
