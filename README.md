@@ -53,6 +53,13 @@ page says so, and has no way to get it back. Text that's still in a field is los
   hasn't moved since. The browser says what's a double click. A tap is a second one within half a
   second and 40 pixels of the last.
 
+**A click acts on what you pressed, even if the page then moves.**
+
+- Typing counts, or is refused, as the press leaves its field, but the page is drawn as it was until
+  the click or drag is over. A click on a tie that the typed number cuts off paints nothing.
+- A click is only a drag once the mouse itself has moved more than 3 pixels. From then on the stroke
+  runs to the tie under the pointer, even if the wheel brought it there.
+
 ## How far a survey is entered
 
 Many inspectors paint only the bad ties, so a survey remembers how far it has been entered.

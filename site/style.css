@@ -39,3 +39,7 @@
 .for-row-breach { border: 2px solid var(--breach); border-radius: 3px; background: #ff3b3026 }
 .for-stretch-breach { border-top: 2px solid var(--breach); border-radius: 0 0 4px 4px; background: var(--breach-bed) }
 .for-joint-breach { border: 2px solid var(--joint-breach); border-radius: 7px }
+
+/* A message that comes up during a press mustn't take its click, or bring a scroll bar that moves the page. */
+.is-pressed :is(.toasts, .toast), .is-pressed ~ #notices { pointer-events: none }
+body { padding-bottom: 0 }

@@ -1,5 +1,5 @@
 #!/usr/bin/env node
-// A double tap that begins off the track paints nothing.
+// Taps that come hard on the heels of another tap, or of typing.
 import assert from "node:assert/strict"
 import { failed, figures, middle_of, run_tests, start_survey, tap, test } from "./support/tablet.mjs"
 
@@ -35,6 +35,20 @@ test("quick taps that begin on the track all paint", async tab => {
   await tab.touch(...points.flatMap(point => [[80, point], [40]]))
   await tab.rest()
   assert.deepEqual(await failed(tab), ties)
+})
+
+test("Print list straight after typing prints what was typed", async tab => {
+  await tab.read(`{
+    window.print = () => window.printed = document.querySelector(".printout .detail").textContent
+    const field = document.querySelector("aside [inputmode]")
+    field.focus({ preventScroll: true })
+    field.select()
+  }`)
+  await tab.send("Input.insertText", { text: "400" })
+  await tab.read("scrollTo(0, 0)")
+  await tab.rest()
+  await tap(tab, await tab.middle(".print"))
+  assert.equal(await tab.read("window.printed"), "in 400 ties")
 })
 
 await run_tests()

@@ -3,6 +3,7 @@ import router
 import storage
 import extra/undo { History }
 import widgets/toasts
+import ./pointer
 import ./rules/brushes { Brush, Stroke }
 import ./rules/report { report_for }
 import ./rules/sample { sample_survey }
@@ -23,24 +24,49 @@ live saved =
 var history = History<Work>.new(max_steps: 200)
 var place: Size = 0
 
+// What the page is drawn from.
+data Drawn { survey: Survey, is_unreadable: Bool, is_unsaved: Bool }
+
+live up_to_date = Drawn {
+  survey: @saved.value,
+  is_unreadable: @saved.is_unreadable or (@saved.found is none and @saved_earlier.is_unreadable),
+  is_unsaved: @saved.has_failed,
+}
+
+// A press that leaves a field makes its typing count. Until that press is over the page is drawn as
+// it was, or what was pressed would move away. This has the number of the press.
+var held: (Int, Drawn)? = none
+
+live shown = if @held is some((press, held)) and press == pointer.under_way {
+  held
+} else {
+  @up_to_date
+}
+
+// The settings' own fields show this, which is never held back.
+pub live counted = @saved.value
+
 // A stroke is shown while it's being drawn, and saved as one step when it ends.
 pub var stroke: Stroke? = none
 
-pub live survey = if @stroke is some(stroke) { @saved.value.painted(stroke) } else { @saved.value }
+pub live survey = if @stroke is some(stroke) {
+  @shown.survey.painted(stroke)
+} else {
+  @shown.survey
+}
+
 pub live report = report_for(@survey)
 pub live extra_count = @report.list.count(at => @report.is_extra(at))
 pub live curves = runs_of(@survey.ties, tie => tie.is_curve)
 
 // These count a stroke's ties as entered only once it ends. If the notice went sooner, the track
 // would move up under the pointer.
-pub live notice = notice_for(@saved.value)
-pub live verdict_as_found = verdict_on(@saved.value, @report.findings)
-pub live verdict_after_work = verdict_on(@saved.value, @report.unmet)
+pub live notice = notice_for(@shown.survey)
+pub live verdict_as_found = verdict_on(@shown.survey, @report.findings)
+pub live verdict_after_work = verdict_on(@shown.survey, @report.unmet)
 
-pub live is_unreadable =
-  @saved.is_unreadable or (@saved.found is none and @saved_earlier.is_unreadable)
-
-pub live is_unsaved = @saved.has_failed
+pub live is_unreadable = @shown.is_unreadable
+pub live is_unsaved = @shown.is_unsaved
 pub live can_undo = @history.can_undo()
 pub live can_redo = @history.can_redo()
 
@@ -65,6 +91,12 @@ fn take_step(make_change: fn(edit Work)) {
 }
 
 pub fn change(make_change: fn(edit Survey)) { take_step(it => make_change(edit it.survey)) }
+
+// This is for a change that's typed, which may come as a press begins.
+pub fn enter(make_change: fn(edit Survey)) {
+  if pointer.under_way is some(press) { @held = (press, @shown) }
+  change(make_change)
+}
 
 pub fn put_cursor(at: Int) { @place = at.clamp(0, @survey.ties.size - 1) }
 

@@ -1,7 +1,14 @@
 import icons { Icon }
 import ../desk
+import ../pointer
 import ./file_buttons { ConfirmOpen, FileButtons }
 import ./new_survey { NewSurvey }
+
+// The printout has to have what was typed just before the click.
+fn print() {
+  pointer.finish()
+  Window.print()
+}
 
 pub view Masthead() {
   var is_starting = false
@@ -11,15 +18,15 @@ pub view Masthead() {
     <input
       aria-label="Survey name"
       placeholder="Name this track"
-      value={desk.survey.name}
-      data-counted={desk.survey.name}
-      on.change={desk.change(it => it.name = value)}
+      value={desk.counted.name}
+      data-counted={desk.counted.name}
+      on.change={desk.enter(it => it.name = value)}
     />
     <button class="ghost" aria-label="New survey" on.click={@is_starting = true}>
       <Icon name={icons.plus}/><span class="wide-only">"New survey"</span>
     </button>
     <FileButtons/>
-    <button class="print" aria-label="Print list" on.click={Window.print()}>
+    <button class="print" aria-label="Print list" on.click={print()}>
       <Icon name={icons.printer}/><span class="wide-only">"Print list"</span>
     </button>
   </header>

@@ -6,7 +6,7 @@ import ../rules/survey { TrackLength }
 import ./caption { Key }
 
 pub view Settings() {
-  live limits = desk.survey.limits
+  live limits = desk.counted.limits
 
   <aside aria-label="Limits and bundles">
     <section>
@@ -15,21 +15,25 @@ pub view Settings() {
         <div class="names" aria-hidden="true">
           <span></span>
           <span>"Failed in a row" <small>"at most"</small></span>
-          <span>"Sound in a stretch" <small>"at least, in any {@limits.stretch}"</small></span>
-          <span>"Sound at a joint" <small>"at least, out of {@limits.joint_ties()}"</small></span>
+          <span>
+            "Sound in a stretch" <small>"at least, in any {desk.survey.limits.stretch}"</small>
+          </span>
+          <span>
+            "Sound at a joint" <small>"at least, out of {desk.survey.limits.joint_ties()}"</small>
+          </span>
         </div>
         <StandardFields
           title="Straight"
           standard={@limits.straight}
-          on.change={desk.change(it => it.limits.straight = value)}
+          on.change={desk.enter(it => it.limits.straight = value)}
         />
         <StandardFields
           title="Curve"
           standard={@limits.curve}
-          on.change={desk.change(it => it.limits.curve = value)}
+          on.change={desk.enter(it => it.limits.curve = value)}
         />
       </div>
-      for caution in @limits.cautions() {
+      for caution in desk.survey.limits.cautions() {
         <p class="caution" role="alert">{caution}</p>
       }
       <label>
@@ -40,7 +44,7 @@ pub view Settings() {
           max="200"
           value={@limits.stretch}
           data-counted={@limits.stretch}
-          on.change={desk.change(it => it.limits.stretch = value)}
+          on.change={desk.enter(it => it.limits.stretch = value)}
         />
       </label>
       <label>
@@ -51,7 +55,7 @@ pub view Settings() {
           max="200"
           value={@limits.joint_reach}
           data-counted={@limits.joint_reach}
-          on.change={desk.change(it => it.limits.joint_reach = value)}
+          on.change={desk.enter(it => it.limits.joint_reach = value)}
         />
       </label>
       <p class="note">
@@ -107,9 +111,9 @@ view Delivery() {
         type="number"
         min="1"
         max="200"
-        value={desk.survey.bundle_size}
-        data-counted={desk.survey.bundle_size}
-        on.change={desk.change(it => it.bundle_size = value)}
+        value={desk.counted.bundle_size}
+        data-counted={desk.counted.bundle_size}
+        on.change={desk.enter(it => it.bundle_size = value)}
       />
     </label>
     <label>
@@ -118,15 +122,15 @@ view Delivery() {
         type="number"
         min="0"
         max="5280"
-        value={desk.survey.longest_carry}
-        data-counted={desk.survey.longest_carry}
-        on.change={desk.change(it => it.longest_carry = value)}
+        value={desk.counted.longest_carry}
+        data-counted={desk.counted.longest_carry}
+        on.change={desk.enter(it => it.longest_carry = value)}
       />
     </label>
     <label class="choice">
       <input
         type="checkbox"
-        checked={desk.survey.uses_spares}
+        checked={desk.counted.uses_spares}
         on.change={desk.change(it => it.uses_spares = checked)}
       />
       "Use spares on failed ties"
@@ -139,8 +143,8 @@ view Measurements() {
   fn resize(entered: Int) {
     length = TrackLength.of(entered)
       else return toasts.show("Number of ties: Enter from 1 to 10,000.", kind: :error)
-    lost = desk.survey.ties.size - length
-    desk.change(it => it.resize(length))
+    lost = desk.counted.ties.size - length
+    desk.enter(it => it.resize(length))
     if lost > 0 {
       toasts.show("Took {lost.with_noun("tie", "ties")} off the end. You can undo that.")
     }
@@ -152,8 +156,8 @@ view Measurements() {
       "Number of ties"
       <input
         inputmode="numeric"
-        value={Int(desk.survey.ties.size)}
-        data-counted={desk.survey.ties.size}
+        value={Int(desk.counted.ties.size)}
+        data-counted={desk.counted.ties.size}
         on.change={resize(value)}
       />
     </label>
@@ -164,9 +168,9 @@ view Measurements() {
         min="10"
         max="60"
         step="0.01"
-        value={desk.survey.spacing}
-        data-counted="{desk.survey.spacing}"
-        on.change={desk.change(it => it.spacing = value)}
+        value={desk.counted.spacing}
+        data-counted="{desk.counted.spacing}"
+        on.change={desk.enter(it => it.spacing = value)}
       />
     </label>
   </section>
