@@ -33,8 +33,8 @@ live up_to_date = Drawn {
   is_unsaved: @saved.has_failed,
 }
 
-// A press that leaves a field makes its typing count. Until that press is over the page is drawn as
-// it was, or what was pressed would move away. This has the number of the press.
+// A press that leaves a field makes its typing count. Until that press has acted or is over, the
+// page is drawn as it was, or what was pressed would move away. This has the number of the press.
 var held: (Int, Drawn)? = none
 
 live shown = if @held is some((press, held)) and press == pointer.under_way {
@@ -94,8 +94,9 @@ pub fn change(make_change: fn(edit Survey)) { take_step(it => make_change(edit i
 
 // This is for a change that's typed, which may come as a press begins.
 pub fn enter(make_change: fn(edit Survey)) {
-  if pointer.under_way is some(press) { @held = (press, @shown) }
+  before = @shown
   change(make_change)
+  if pointer.under_way is some(press) { @held = (press, before) }
 }
 
 pub fn put_cursor(at: Int) { @place = at.clamp(0, @survey.ties.size - 1) }
@@ -162,6 +163,7 @@ fn latest() -> Work {
 }
 
 fn keep(work: Work) {
+  @held = none
   @saved.set(work.survey)
   @place = work.place
 }
