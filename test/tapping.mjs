@@ -37,6 +37,14 @@ test("quick taps that begin on the track all paint", async tab => {
   assert.deepEqual(await failed(tab), ties)
 })
 
+test("a tap paints, and so does a slide straight after it", async tab => {
+  await start_survey(tab, 300)
+  const [tapped, first, ...rest] = await Promise.all([3, 5, 6, 7, 8, 9].map(it => middle_of(tab, it)))
+  await tab.touch([0, tapped], [40], [100, first], ...rest.map(point => [20, point]), [20])
+  await tab.rest()
+  assert.deepEqual(await failed(tab), [3, 5, 6, 7, 8, 9])
+})
+
 test("Print list straight after typing prints what was typed", async tab => {
   await tab.read(`{
     window.print = () => window.printed = document.querySelector(".printout .detail").textContent
