@@ -7,7 +7,7 @@ It's a web page with no server, written in Stet. Stet's pages are experimental, 
 been tried in Chromium. Its starting limits are examples, and aren't any railroad's or regulator's.
 
     stet run --watch    # serves the page, and needs Node 22.15 or later
-    stet test           # runs the tests, most of them in Chromium
+    stet test           # runs the tests, most of them in Chromium. --scripts adds those of touch
     stet prove          # proves the claims
     stet release        # writes the site to site/dist
 
@@ -144,12 +144,29 @@ The brief leaves these open. They're the choices to check against your railroad'
 - **Bundles** are dropped whole, and no tie is carried further than the longest carry. So a short
   carry takes more bundles, and leaves more spares.
 
+## Known limits
+
+REVIEWS.md has the steps for each of these. Of the bugs that it lists, only the first here remains.
+
+- With a high-contrast theme, the track shows no ties, locks or dots, and the key and the chosen
+  brush can't all be read.
+- A drag that leaves the track goes on painting, in rows that are out of sight. Escape calls it off.
+- A track shorter than a stretch needs as many sound ties as a whole one, so even a sound one may get
+  "Can't be met".
+- A reload puts the cursor back on tie 1, so typing on without looking paints over the first ties.
+- After "Raise the number of ties to go on", letters go into that field until you leave it, and a
+  click on the track to leave it paints a tie.
+- The browser's own Print leaves out a limit that's typed but hasn't counted.
+- Clearing the browser's site data takes the survey from an open tab too, with no message or Undo.
+- The warning that a saved survey can't be read goes at the first edit.
+- Only the printout's first page names the survey, and the page numbers none. The spreadsheet has the
+  name only as its file's, and none of the limits.
+
 ## What's proved
 
 These hold for every track and every set of limits. They're about the answers that the page works out
 from a survey. **Getting your clicks and keys into the survey is only tested, and so is drawing,
-printing or exporting the answers.** REVIEWS.md has cases where a touch or a click paints a tie that
-you didn't mean to.
+printing or exporting the answers.**
 
 Breaches:
 
@@ -238,11 +255,15 @@ that isn't entered isn't sound, or if a sound or locked tie is pinned.
 - The keys, undo, the forms, the message about pins, saving, files, and two tabs at once. A test
   checks that the survey is in the storage that outlasts a crash, but killing the browser has only
   been tried by hand.
+- All of "Keys, clicks and touches". Flicks, glides and double taps are played in real time by the
+  scripts in test/, on a page that's quick, slowed or stalled. Touch is emulated, and no real tablet
+  or pen has been tried.
 
 ## The code
 
 site/src/rules has no state or views. desk.stet holds the survey and the cursor, screen.stet what's
-being looked at, keys.stet the keyboard, and views/ draws them.
+being looked at, keys.stet the keyboard, fields.stet Undo in a field, pointer.stet what each press
+is meant as, and views/ draws them.
 
 The page uses Stet's look, icons, data table, tabs, dialog, menus, toasts, tooltips, shortcuts,
 uploads and undo. It leaves out extra/zoomable, since a drag paints and the track wraps to fit, and
