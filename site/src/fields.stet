@@ -1,5 +1,5 @@
 // Undo and Redo in the fields of the survey's settings. What's typed in one counts at Enter, or
-// when it's left, and its `data-counted` has the survey's value.
+// when it's left. Each has an id, and the survey's value in `data-counted`.
 import browser
 import ./keys
 
@@ -39,10 +39,8 @@ fn setting_of(event: Event) -> (HTMLInputElement, Text)? {
   (field, try field.get_attribute("data-counted"))
 }
 
-// This enters the old text as a person would, which also ends any refusal.
-action take_back(field: HTMLInputElement, counted: Text) {
-  queue if running
-
+// The old text is handed in as an entry, or a field that had refused one would stay invalid.
+fn take_back(field: HTMLInputElement, counted: Str) {
   field.value = counted
-  for name in ["input", "change"] { _ = await field.dispatch_event(Event(name, bubbles: true)) }
+  Window.report_change(field.id)
 }

@@ -16,6 +16,7 @@ pub view Masthead() {
   <header class="dark">
     <h1><Icon name={icons.train_track}/>"Tie Renewal"</h1>
     <input
+      id="survey-name"
       aria-label="Survey name"
       placeholder="Name this track"
       value={desk.counted.name}

@@ -42,6 +42,7 @@ pub view Settings() {
           type="number"
           min="1"
           max="200"
+          id="stretch"
           value={@limits.stretch}
           data-counted={@limits.stretch}
           on.change={desk.enter(it => it.limits.stretch = value)}
@@ -53,6 +54,7 @@ pub view Settings() {
           type="number"
           min="0"
           max="200"
+          id="joint-reach"
           value={@limits.joint_reach}
           data-counted={@limits.joint_reach}
           on.change={desk.enter(it => it.limits.joint_reach = value)}
@@ -95,6 +97,7 @@ view CountField(label: Str, count: TieCount, on.change: TieCount) {
     type="number"
     min="0"
     max="200"
+    id="limit-{label.replace(" ", "-")}"
     aria-label={label}
     value={count}
     data-counted={count}
@@ -111,6 +114,7 @@ view Delivery() {
         type="number"
         min="1"
         max="200"
+        id="bundle-size"
         value={desk.counted.bundle_size}
         data-counted={desk.counted.bundle_size}
         on.change={desk.enter(it => it.bundle_size = value)}
@@ -122,6 +126,7 @@ view Delivery() {
         type="number"
         min="0"
         max="5280"
+        id="longest-carry"
         value={desk.counted.longest_carry}
         data-counted={desk.counted.longest_carry}
         on.change={desk.enter(it => it.longest_carry = value)}
@@ -156,6 +161,7 @@ view Measurements() {
       "Number of ties"
       <input
         inputmode="numeric"
+        id="track-length"
         value={Int(desk.counted.ties.size)}
         data-counted={desk.counted.ties.size}
         on.change={resize(value)}
@@ -168,6 +174,7 @@ view Measurements() {
         min="10"
         max="60"
         step="0.01"
+        id="spacing"
         value={desk.counted.spacing}
         data-counted="{desk.counted.spacing}"
         on.change={desk.enter(it => it.spacing = value)}
