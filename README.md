@@ -146,7 +146,7 @@ The brief leaves these open. They're the choices to check against your railroad'
 
 ## Known limits
 
-REVIEWS.md has the steps for each of these. Of the bugs that it lists, only the first here remains.
+REVIEWS.md has the steps for all but the last. Of the bugs that it lists, only the first here remains.
 
 - With a high-contrast theme, the track shows no ties, locks or dots, and the key and the chosen
   brush can't all be read.
@@ -161,6 +161,7 @@ REVIEWS.md has the steps for each of these. Of the bugs that it lists, only the 
 - The warning that a saved survey can't be read goes at the first edit.
 - Only the printout's first page names the survey, and the page numbers none. The spreadsheet has the
   name only as its file's, and none of the limits.
+- A bundle's flag can cover a tie's number.
 
 ## What's proved
 
