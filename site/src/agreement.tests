@@ -47,7 +47,7 @@ fn on_paper(tab: BrowserTab) -> Account {
 
 fn in_spreadsheet(tab: BrowserTab) -> Account {
   var account = Account {}, dropped = ""
-  for row in csv.rows(save_spreadsheet(tab), ',')[1..] {
+  for row in csv.rows(save_spreadsheet(tab).text(), ',')[1..] {
     match row {
       ["Can't be met", first, last, _, "", "", "", "", note] => {
         account.unmet.push(if first == last { "Tie {first}" } else { "Ties {first}–{last}" })

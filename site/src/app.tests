@@ -1,5 +1,5 @@
 import test_tabs { css, open_tab }
-import ./pages { open_track }
+import ./pages { open_sample, open_track }
 import ./rules/sketch { sketch }
 
 with test_tabs
@@ -27,8 +27,7 @@ test "random use doesn't break the page" {
 }
 
 test "painting on the sample mile changes its plan" {
-  tab = open_tab("/")
-  tab.resize(1280, 900)
+  tab = open_sample()
   expect pages.figures(tab) == "52 175 13 1"
   pages.paint(tab, "Failed", 4, 7)
   expect pages.figures(tab) == "53 176 13 1"

@@ -1,7 +1,9 @@
 // Keeping bundles off the locked ties.
 import test_tabs { BrowserTab, css }
-import ./pages { drawn, open_survey, paint, printed_bundles, spreadsheet_rows, ties_under }
-import ./rules/sketch { sketch, small_limits }
+import ./pages {
+  drawn, open_survey, open_track, paint, printed_bundles, spreadsheet_rows, test_spur, ties_under,
+}
+import ./rules/sketch { sketch }
 import ./rules/survey { Survey }
 import ./rules/track { Tie }
 
@@ -10,9 +12,7 @@ with test_tabs
 const two_rows = "FFF............FFF............"
 const crossing = "     LLLL"
 
-fn short_carry(ties: [Tie]) -> Survey {
-  Survey { name: "Test spur", ties, limits: small_limits, spacing: 24, longest_carry: 20 }
-}
+fn short_carry(ties: [Tie]) -> Survey { Survey { ..test_spur(ties), longest_carry: 20 } }
 
 // The ties that the only bundle is centered on, on the track and in the overview.
 fn flags(tab: BrowserTab) -> (Int, Int) {
@@ -71,6 +71,6 @@ test "spares are measured from where the bundle is now dropped" {
 
 test "a bundle that serves both sides of a crossing takes the lower of two ties as good" {
   ties = sketch("....w....w....................", locks: crossing, pins: "    p    p")
-  tab = open_survey(Survey { ..short_carry(ties), longest_carry: 250 })
+  tab = open_track(ties)
   expect printed_bundles(tab)[..2] == ["Bundle 1: drop at tie 5, 8 ft", "2 to use, 14 spare"]
 }

@@ -2,7 +2,8 @@
 import json
 import test_tabs { BrowserTab, css }
 import ./pages {
-  drawn, enter, figures, open_sample, open_track, point_at_tie, saved_survey, ties_under,
+  choose_brush, choose_file, click_at, click_tie, drawn, enter, figures, middle_of, open_sample,
+  open_track, point_at_tie, saved_survey, ties_under,
 }
 import ./rules/sketch { sketch }
 import ./rules/survey { Survey }
@@ -22,12 +23,6 @@ test "a double click on a breach's link, or on Start, paints nothing" {
   expect survey.ties == sketch(".".repeat(3250)) and survey.entered() == 0
 }
 
-fn click_tie(tab: BrowserTab, number: Int) {
-  point_at_tie(tab, number)
-  tab.pointer_down()
-  tab.pointer_up()
-}
-
 test "quick clicks that begin on the track all paint" {
   tab = open_track(sketch(".".repeat(300)))
   for number in [20, 21] { click_tie(tab, number) }
@@ -36,7 +31,7 @@ test "quick clicks that begin on the track all paint" {
   expect drawn(tab, "failed") == [20, 21, 30]
 
   // The first half puts a joint on, and the second takes it off.
-  tab.click(css(".brushes button", text: "Joint"))
+  choose_brush(tab, "Joint")
   point_at_tie(tab, 40)
   tab.double_click(css(".rows"))
   expect drawn(tab, "joint") == []
@@ -63,7 +58,7 @@ fn bring_up(tab: BrowserTab, control: Control) -> Text {
     :mark_link => tab.click("Marking list")
     :drop_link => tab.click("Bundles")
     :start | :cancel | :load_sample => tab.click("New survey")
-    :replace_it => pages.choose_file(tab, json.encode(Survey { name: "", ties: bad_track }))
+    :replace_it => choose_file(tab, json.encode(Survey { name: "", ties: bad_track }))
     :close_help => tab.click("All keys")
     :dismiss => for field in ["Ties in a bundle", "Ties in a stretch"] { enter(tab, field, "0") }
   }
@@ -89,18 +84,15 @@ test "no double click that begins off the track paints, and a later click does" 
   enter(tab, "Longest carry, feet", "0")
   tab.reload()
   before = saved_survey(tab)
-  tab.click(css(".brushes button", text: "Locked"))
+  choose_brush(tab, "Locked")
   target = bring_up(tab, control)
-  place = tab.bounding_box(target)
-  (x, y) = (place.x + place.width / 2.0, place.y + place.height / 2.0)
+  (x, y) = middle_of(tab, target)
   tab.double_click(target)
   locked = saved_survey(tab).ties.count(tie => tie.is_locked)
   if control is :start | :load_sample | :replace_it { tab.click("Undo") }
   expect saved_survey(tab) == before and tab.is_disabled("Undo")
   if tab.is_enabled("Redo") { tab.click("Redo") }
 
-  tab.point_at(css("html"), x, y)
-  tab.pointer_down()
-  tab.pointer_up()
+  click_at(tab, x, y)
   expect saved_survey(tab).ties.count(tie => tie.is_locked) == locked + 1
 }

@@ -1,16 +1,13 @@
 // How far a survey is entered, and what the page says until that's all the way.
 import random
 import test_tabs { BrowserTab, css, open_tab }
-import ./pages { drawn, enter, open_track, paint, point_at_tie, spreadsheet_rows }
+import ./pages {
+  choose_brush, drawn, enter, open_file, open_track, paint, point_at_tie, save_survey,
+  spreadsheet_rows, start_survey,
+}
 import ./rules/sketch { sketch }
 
 with test_tabs
-
-fn start_survey(tab: BrowserTab, length: Int) {
-  tab.click("New survey")
-  tab.type("Ties walked", "{length}")
-  tab.click("Start")
-}
 
 fn open_new_survey(length: Int) -> BrowserTab {
   tab = open_track(sketch("......"))
@@ -138,13 +135,6 @@ fn open_half_typed() -> BrowserTab {
   tab
 }
 
-fn open_file(tab: BrowserTab, body: [u8]) {
-  tab.add_file("other.json", "application/json", body)
-  tab.type(css("input[type=file]"), "other.json")
-  expect test_tabs.becomes_true(5s, () => tab.is_visible("Replace it"))
-  tab.click("Replace it")
-}
-
 test "typing enters ties, and how far is kept through undo, other brushes, a reload and a file" {
   set_time_limit(120s)
   tab = open_half_typed()
@@ -166,10 +156,9 @@ test "typing enters ties, and how far is kept through undo, other brushes, a rel
   tab.reload()
   expect remaining(tab) == "11–20"
 
-  tab.click("Save")
-  tab.click("Survey, to open later")
+  file = save_survey(tab)
   tab.click("The rest are sound")
-  open_file(tab, tab.downloads()[1].body)
+  open_file(tab, file.text())
   expect remaining(tab) == "11–20"
 }
 
@@ -197,7 +186,7 @@ test "a stroke enters up to its furthest tie, unless it's canceled" {
   tab.reload()
   paint(tab, "Sound", 15, 12)
   expect remaining(tab) == "16–20" and tab.is_enabled("Undo")
-  tab.click(css(".brushes button", text: "Failed"))
+  choose_brush(tab, "Failed")
   point_at_tie(tab, 17)
   tab.pointer_down()
   point_at_tie(tab, 19)
@@ -227,7 +216,7 @@ test "the sample and older surveys are fully entered, even in place of one that 
   tab = open_new_survey(20)
   source = each("file", "browser", "sample")
   match source {
-    "file" => open_file(tab, older_survey.bytes)
+    "file" => open_file(tab, older_survey)
     "browser" => {
       tab.store(:unsent, "survey", older_survey)
       tab.reload()

@@ -1,7 +1,8 @@
 // Using spares on failed ties.
 import test_tabs { BrowserTab, css, open_tab }
 import ./pages {
-  choose_file, drawn, figures, open_survey, paint, printed_bundles, spreadsheet_rows,
+  choose_file, drawn, figures, open_file, open_survey, paint, printed_bundles, save_survey,
+  spreadsheet_rows, start_survey,
 }
 import ./rules/spares { one_bundle, two_bundles }
 import ./rules/survey { Survey }
@@ -87,14 +88,11 @@ test "pins and the box are kept through a reload, a second tab and a file" {
   expect printed_bundles(tab) == two_bundles_printed
   expect details(tab) == ["2 failed, 5 worn, 5 pinned, 2 extra", "8 ties, 1 spare"]
 
-  tab.click("Save")
-  tab.click("Survey, to open later")
-  saved = tab.downloads()[0].text()
+  saved = save_survey(tab).text()
   other = open_tab("/", browser: "other")
   choose_file(other, saved.replace(`"worn"`, `"sound"`))
   expect other.is_visible(css(".toast[data-kind=error]")) and not other.is_visible("Replace it")
-  choose_file(other, saved)
-  other.click("Replace it")
+  open_file(other, saved)
   expect printed_bundles(other) == two_bundles_printed
 }
 
@@ -105,13 +103,10 @@ const older_survey =
 test "a new survey keeps the box, and an older one has it off" {
   set_time_limit(120s)
   tab = open_survey(two_bundles)
-  tab.click("New survey")
-  tab.type("Ties walked", "30")
-  tab.click("Start")
+  start_survey(tab, 30)
   expect tab.is_checked(box) and drawn(tab, "pinned") == []
   if each(true, false) {
-    choose_file(tab, older_survey)
-    tab.click("Replace it")
+    open_file(tab, older_survey)
   } else {
     tab.store(:unsent, "survey", older_survey)
     tab.reload()

@@ -1,9 +1,7 @@
-import json
 import random
 import test_tabs { css }
-import ./pages { drawn, open_track, point_at_tie, ties_under }
+import ./pages { click_tie, drawn, open_track, point_at_tie, saved_survey, ties_under }
 import ./rules/sketch { sketch }
-import ./rules/survey { Survey }
 
 with test_tabs
 
@@ -65,8 +63,7 @@ test "after each key, the track reads as the same keys would in a line of text" 
       }
     }
 
-    saved = tab.stored(:unsent, "survey") else tab.stored(:local, "survey") else ""
-    expect json.decode<Survey>(saved).ties == sketch(line.join("").pad_end(length))
+    expect saved_survey(tab).ties == sketch(line.join("").pad_end(length))
   }
 }
 
@@ -79,9 +76,7 @@ test "the cursor stops at both ends" {
 test "Inspect moves the cursor and paints nothing" {
   tab = open_track(sound_track)
   tab.click("Inspect")
-  point_at_tie(tab, 30)
-  tab.pointer_down()
-  tab.pointer_up()
+  click_tie(tab, 30)
   expect ties_under(tab, ".cursor") == (30, 30) and tab.is_disabled("Undo")
 }
 

@@ -1,6 +1,6 @@
 // Helpers for the page tests.
 import json
-import test_tabs { BrowserTab, css, open_blank_tab }
+import test_tabs { BrowserTab, TestFile, becomes_true, css, open_blank_tab }
 import ./rules/sketch { small_limits }
 import ./rules/survey { Survey }
 import ./rules/track { Tie }
@@ -14,12 +14,13 @@ pub table window_for(row_length: Int) -> Int {
   else => panic("the page draws no such rows")
 }
 
-// Opens the page on a track whose ties are two feet apart.
+// Its ties are two feet apart, and its limits can be worked out by hand.
+pub fn test_spur(ties: [Tie]) -> Survey {
+  Survey { name: "Test spur", ties, limits: small_limits, spacing: 24 }
+}
+
 pub fn open_track(ties: [Tie], row_length: Int = 50) -> BrowserTab {
-  open_survey(
-    Survey { name: "Test spur", ties, limits: small_limits, spacing: 24 },
-    row_length: row_length,
-  )
+  open_survey(test_spur(ties), row_length: row_length)
 }
 
 pub fn open_survey(survey: Survey, row_length: Int = 50) -> BrowserTab {
@@ -34,6 +35,12 @@ pub fn open_sample() -> BrowserTab {
   tab = test_tabs.open_tab("/")
   tab.resize(1280, 900)
   tab
+}
+
+pub fn start_survey(tab: BrowserTab, length: Int) {
+  tab.click("New survey")
+  tab.type("Ties walked", "{length}")
+  tab.click("Start")
 }
 
 pub fn saved_survey(tab: BrowserTab) -> Survey {
@@ -75,8 +82,28 @@ pub fn point_at_tie(tab: BrowserTab, number: Int, row_length: Int = 50) {
   tab.point_at(css(".rows"), x, y)
 }
 
+pub fn click_tie(tab: BrowserTab, number: Int) {
+  (x, y) = place_of(tab, number)
+  click_at(tab, x, y, within: ".rows")
+}
+
+// Presses and lets go at one place, whatever has come there meanwhile.
+pub fn click_at(tab: BrowserTab, x: F64, y: F64, within: Str = "html") {
+  tab.point_at(css(within), x, y)
+  tab.pointer_down()
+  tab.pointer_up()
+}
+
+// The middle of a target, in pixels from the corner of the window.
+pub fn middle_of(tab: BrowserTab, target: Str) -> (F64, F64) {
+  box = tab.bounding_box(target)
+  (box.x + box.width / 2.0, box.y + box.height / 2.0)
+}
+
+pub fn choose_brush(tab: BrowserTab, brush: Str) { tab.click(css(".brushes button", text: brush)) }
+
 pub fn paint(tab: BrowserTab, brush: Str, from: Int, to: Int, row_length: Int = 50) {
-  tab.click(css(".brushes button", text: brush))
+  choose_brush(tab, brush)
   point_at_tie(tab, from, row_length: row_length)
   tab.pointer_down()
   point_at_tie(tab, to, row_length: row_length)
@@ -88,10 +115,17 @@ pub fn enter(tab: BrowserTab, field: Str, text: Str) {
   tab.press("enter")
 }
 
-pub fn choose_file(tab: BrowserTab, text: Str) {
-  tab.add_file("other.json", "application/json", text.bytes)
-  tab.type(css("input[type=file]"), "other.json")
+// This stops at the page's question, or at its refusal.
+pub fn choose_file(tab: BrowserTab, text: Str, name: Str = "other.json") {
+  tab.add_file(name, "application/json", text.bytes)
+  tab.type(css("input[type=file]"), name)
   test_tabs.wait(1s)
+}
+
+pub fn open_file(tab: BrowserTab, text: Str, name: Str = "other.json") {
+  choose_file(tab, text, name: name)
+  expect becomes_true(4s, () => tab.is_visible("Open {name}?"))
+  tab.click("Replace it")
 }
 
 // The breaches, the ties to replace, the bundles and the limits that can't be met.
@@ -105,13 +139,19 @@ pub fn printed_bundles(tab: BrowserTab) -> List<Text> {
   lines
 }
 
-// Saves the spreadsheet, and returns its text.
-pub fn save_spreadsheet(tab: BrowserTab) -> Text {
+pub fn save_survey(tab: BrowserTab) -> TestFile { save_as(tab, "Survey, to open later") }
+
+pub fn save_spreadsheet(tab: BrowserTab) -> TestFile {
+  save_as(tab, "Marking list, for a spreadsheet")
+}
+
+fn save_as(tab: BrowserTab, choice: Str) -> TestFile {
+  before = tab.downloads().size
   tab.click("Save")
-  tab.click("Marking list, for a spreadsheet")
-  (tab.downloads().last() else panic("nothing was saved")).text()
+  tab.click(choice)
+  tab.downloads().get(before) else panic("nothing was saved")
 }
 
 pub fn spreadsheet_rows(tab: BrowserTab) -> List<Text> {
-  save_spreadsheet(tab).lines()[1..].map(line => "{line}")
+  save_spreadsheet(tab).text().lines()[1..].map(line => "{line}")
 }

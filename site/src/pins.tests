@@ -1,8 +1,8 @@
 // Pinning ties to the list.
 import test_tabs { BrowserTab, css }
 import ./pages {
-  drawn, enter, figures, open_track, paint, point_at_tie, printed_bundles, spreadsheet_rows,
-  ties_under,
+  choose_brush, drawn, enter, figures, open_track, paint, point_at_tie, printed_bundles,
+  spreadsheet_rows, ties_under,
 }
 import ./rules/sketch { sketch }
 
@@ -108,7 +108,7 @@ test "the track stays under the pointer while a stroke makes the first pin" {
   set_time_limit(120s)
   row_length = each(20, 40, 50)
   tab = open_track(sketch("FFF.".repeat(100)), row_length: row_length)
-  tab.click(css(".brushes button", text: "Pin"))
+  choose_brush(tab, "Pin")
   point_at_tie(tab, 1, row_length: row_length)
   before = tab.bounding_box(css(".rows"))
   tab.pointer_down()

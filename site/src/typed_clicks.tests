@@ -1,17 +1,10 @@
 // A click straight after typing, when what was typed counts and moves the page.
 import test_tabs { BrowserTab, css }
-import ./pages { drawn, open_survey, open_track, place_of, saved_survey }
+import ./pages { click_at, drawn, middle_of, open_survey, open_track, place_of, saved_survey }
 import ./rules/sketch { sketch }
 import ./rules/survey { Survey }
 
 with test_tabs
-
-// Presses and lets go at one place in the window, whatever has come there meanwhile.
-fn click_at(tab: BrowserTab, x: F64, y: F64) {
-  tab.point_at(css("html"), x, y)
-  tab.pointer_down()
-  tab.pointer_up()
-}
 
 fn window_place_of(tab: BrowserTab, tie: Int) -> (F64, F64) {
   (rows, (x, y)) = (tab.bounding_box(css(".rows")), place_of(tab, tie))
@@ -70,8 +63,7 @@ test "whatever was typed, a click or a tap does what it would have done before t
     if way == "click first" {
       tab.press("tab")
     } else {
-      place = tab.bounding_box(css(target))
-      (x, y) = (place.x + place.width / 2.0, place.y + place.height / 2.0)
+      (x, y) = middle_of(tab, css(target))
       if way == "click" {
         click_at(tab, x, y)
       } else {

@@ -1,22 +1,19 @@
 import test_tabs { css }
-import ../pages { choose_file, drawn, enter, open_track, paint, spreadsheet_rows }
+import ../pages {
+  choose_file, drawn, enter, open_file, open_track, paint, save_survey, spreadsheet_rows,
+}
 import ../rules/sketch { sketch }
 
 with test_tabs
 
 test "a saved file brings back the ties and the limits" {
   tab = open_track(sketch("..F.w", joints: "j"))
-  tab.click("Save")
-  tab.click("Survey, to open later")
-  file = tab.downloads()[0]
+  file = save_survey(tab)
   expect file.name == "Test spur.json"
 
   paint(tab, "Sound", 1, 5)
   enter(tab, "Ties in a stretch", "9")
-  tab.add_file(file.name, "application/json", file.body)
-  tab.type(css("input[type=file]"), file.name)
-  expect test_tabs.becomes_true(5s, () => tab.is_visible("Open Test spur.json?"))
-  tab.click("Replace it")
+  open_file(tab, file.text(), name: file.name)
   expect drawn(tab, "failed") == [3]
   expect drawn(tab, "worn") == [5] and drawn(tab, "joint") == [1]
   expect tab.value("Ties in a stretch") == "6"

@@ -1,5 +1,5 @@
 import test_tabs { css, open_tab }
-import ../pages { drawn, enter, open_track }
+import ../pages { drawn, open_track }
 import ../rules/sketch { sketch }
 
 with test_tabs

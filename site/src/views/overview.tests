@@ -1,5 +1,5 @@
 import test_tabs { BrowserTab, css }
-import ../pages { enter, open_track, ties_under }
+import ../pages { click_at, enter, open_track, ties_under }
 import ../rules/sketch { sketch }
 
 with test_tabs
@@ -30,9 +30,8 @@ test "the overview shows the conditions, curves, breaches and bundles where they
 test "a press on the overview goes to that place, from any tab" {
   tab = open_track(long_track)
   tab.click("Bundles")
-  tab.point_at(css("main .map"), tab.bounding_box(css("main .map")).width * 999.5 / 1300.0, 30.0)
-  tab.pointer_down()
-  tab.pointer_up()
+  width = tab.bounding_box(css("main .map")).width
+  click_at(tab, width * 999.5 / 1300.0, 30.0, within: "main .map")
   tab.point_at(css("main .map"), 5.0, 30.0)
   expect ties_under(tab, ".cursor") == (1000, 1000)
 }
