@@ -1,10 +1,9 @@
 #!/usr/bin/env node
 // A finger that stops a glide changes only the view.
 import assert from "node:assert/strict"
-import {
-  failed, flick, middle_of, random, run_tests, start_survey, state_of, tap, test, texts,
-  touch_while_stalled, track_top,
-} from "./support/tablet.mjs"
+import { failed, middle_of, state_of, texts, track_top } from "./support/page.mjs"
+import { random, run_tests, test } from "./support/runner.mjs"
+import { flick, start_survey, tablet, tap, touch_while_stalled } from "./support/tablet.mjs"
 
 // The number of a tie that's well within view, and where it is.
 async function tie_in_view(tab) {
@@ -57,4 +56,4 @@ test("a touch that stops the whole page paints nothing", async tab => {
   assert.deepEqual(await state_of(tab), before)
 })
 
-await run_tests()
+await run_tests(tablet)

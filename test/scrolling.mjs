@@ -1,10 +1,9 @@
 #!/usr/bin/env node
 // A finger that scrolls changes only the view, however slow the device.
 import assert from "node:assert/strict"
-import {
-  can_undo, failed, figures, flick, middle_of, random, run_tests, start_survey, state_of, tap,
-  test, touch_while_stalled, track_top,
-} from "./support/tablet.mjs"
+import { can_undo, failed, figures, middle_of, state_of, track_top } from "./support/page.mjs"
+import { random, run_tests, test } from "./support/runner.mjs"
+import { flick, start_survey, tablet, tap, touch_while_stalled } from "./support/tablet.mjs"
 
 // A finger that sets off within 40 degrees of straight up, and then may turn any way.
 function drawn_scroll([x, y]) {
@@ -67,4 +66,4 @@ test("a tap and a slide paint, however late the page hears", async tab => {
   assert.deepEqual(await failed(tab), [3, 38, 39, 40, 41, 42])
 })
 
-await run_tests()
+await run_tests(tablet)

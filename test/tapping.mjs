@@ -1,7 +1,9 @@
 #!/usr/bin/env node
 // Taps that come hard on the heels of another tap, or of typing.
 import assert from "node:assert/strict"
-import { failed, figures, middle_of, run_tests, start_survey, tap, test } from "./support/tablet.mjs"
+import { can_undo, failed, figures, middle_of } from "./support/page.mjs"
+import { run_tests, test } from "./support/runner.mjs"
+import { start_survey, tablet, tap } from "./support/tablet.mjs"
 
 // Each tap is a little way from the one before, as a finger's would be.
 async function tap_quickly(tab, [x, y], count) {
@@ -14,7 +16,7 @@ for (const count of [2, 3]) {
   test(`${count} taps on a breach's link only show its place`, async tab => {
     await tap(tab, await tab.middle("[role=tab]", "Breaches"))
     await tap_quickly(tab, await tab.middle("main li button", "Ties 121–124"), count)
-    assert.equal(await tab.read(`document.querySelector("[aria-label=Undo]").disabled`), true)
+    assert.equal(await can_undo(tab), false)
     assert.match(await tab.read(`document.querySelector(".caption").textContent`), /^Tie 121 /)
     assert.equal(await figures(tab), "52 175 13 1")
   })
@@ -59,4 +61,4 @@ test("Print list straight after typing prints what was typed", async tab => {
   assert.equal(await tab.read("window.printed"), "in 400 ties")
 })
 
-await run_tests()
+await run_tests(tablet)
