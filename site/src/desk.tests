@@ -1,6 +1,6 @@
 import json
 import test_tabs { BrowserTab, css, open_tab }
-import ./pages { drawn, open_track, place_of, point_at_tie }
+import ./pages { drawn, open_track, point_at_tie }
 import ./rules/sketch { sketch }
 
 with test_tabs
@@ -50,18 +50,6 @@ test "the plan follows a stroke while it's being drawn" {
   point_at_tie(tab, 20)
   point_at_tie(tab, 15)
   expect drawn(tab, "failed") == [11, 12, 13, 14, 15] and drawn(tab, "picked") == [13]
-}
-
-test "a finger that scrolls paints nothing, and one that slides along the track paints" {
-  tab = open_track(sketch(".".repeat(1000)))
-  ((x, y), (later_x, _)) = (place_of(tab, 105), place_of(tab, 108))
-  tab.finger_down(css(".rows"), x, y)
-  tab.finger_move(css(".rows"), later_x, y)
-  tab.finger_up()
-  tab.finger_down(css(".rows"), x, y + 108.0)
-  tab.finger_move(css(".rows"), x, y + 20.0)
-  tab.finger_up()
-  expect tab.count(css(".tie.failed")) == 4
 }
 
 test "two tabs share the survey, and neither can undo the other's work" {

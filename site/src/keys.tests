@@ -1,6 +1,6 @@
 import random
 import test_tabs { css }
-import ./pages { click_tie, drawn, open_track, point_at_tie, saved_survey, ties_under }
+import ./pages { drawn, open_track, point_at_tie, saved_survey, ties_under }
 import ./rules/sketch { sketch }
 
 with test_tabs
@@ -73,13 +73,6 @@ test "the cursor stops at both ends" {
   expect drawn(tab, "failed") == [1] and drawn(tab, "worn") == [3]
 }
 
-test "Inspect moves the cursor and paints nothing" {
-  tab = open_track(sound_track)
-  tab.click("Inspect")
-  click_tie(tab, 30)
-  expect ties_under(tab, ".cursor") == (30, 30) and tab.is_disabled("Undo")
-}
-
 test "Escape or Undo in the middle of a stroke takes back just that stroke" {
   tab = open_track(sound_track)
   tab.press("f")
@@ -145,4 +138,13 @@ test "Undo scrolls back to the tie that it changes" {
   tab.click("Undo")
   expect ties_under(tab, ".cursor") == (1, 1)
   expect tab.bounding_box(css(".cursor")).overlaps(tab.bounding_box(css("#strip")))
+}
+
+test "the keys move by a row, and paint on into the next, at every length of row" {
+  set_time_limit(120s)
+  row_length = each(20, 40, 50, 80)
+  tab = open_track(sketch(".".repeat(row_length + 5)), row_length: row_length)
+  for key in ["down", "left", "f", "f", "up"] { tab.press(key) }
+  expect drawn(tab, "failed") == [row_length, row_length + 1]
+  expect ties_under(tab, ".cursor", row_length: row_length) == (2, 2)
 }

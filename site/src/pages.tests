@@ -77,6 +77,12 @@ pub fn place_of(tab: BrowserTab, number: Int, row_length: Int = 50) -> (F64, F64
   ((F64(column) + 0.5) * width / F64(row_length), F64(row * 108 + 50))
 }
 
+// The same, from the corner of the window.
+pub fn window_place_of(tab: BrowserTab, tie: Int) -> (F64, F64) {
+  (rows, (x, y)) = (tab.bounding_box(css(".rows")), place_of(tab, tie))
+  (rows.x + x, rows.y + y)
+}
+
 pub fn point_at_tie(tab: BrowserTab, number: Int, row_length: Int = 50) {
   (x, y) = place_of(tab, number, row_length: row_length)
   tab.point_at(css(".rows"), x, y)

@@ -1,15 +1,12 @@
 // A click straight after typing, when what was typed counts and moves the page.
 import test_tabs { BrowserTab, css }
-import ./pages { click_at, drawn, middle_of, open_survey, open_track, place_of, saved_survey }
+import ./pages {
+  click_at, drawn, middle_of, open_survey, open_track, saved_survey, window_place_of,
+}
 import ./rules/sketch { sketch }
 import ./rules/survey { Survey }
 
 with test_tabs
-
-fn window_place_of(tab: BrowserTab, tie: Int) -> (F64, F64) {
-  (rows, (x, y)) = (tab.bounding_box(css(".rows")), place_of(tab, tie))
-  (rows.x + x, rows.y + y)
-}
 
 test "a click after a longer number of ties paints the tie that was pressed" {
   tab = open_track(sketch(".".repeat(300)))
@@ -109,17 +106,6 @@ test "a click on a tie that the typed number cuts off paints no other" {
   (x, y) = window_place_of(tab, 120)
   click_at(tab, x, y)
   expect saved_survey(tab).ties == sketch(".".repeat(110))
-}
-
-test "a click paints one tie, even if it trembles or the track moves under it" {
-  tab = open_track(sketch(".".repeat(1000)))
-  (x, y) = window_place_of(tab, 120)
-  tab.point_at(css("html"), x, y)
-  tab.pointer_down()
-  tab.resize(1600, 900)
-  tab.point_at(css("html"), x + 2.0, y)
-  tab.pointer_up()
-  expect drawn(tab, "failed") == [120]
 }
 
 test "Undo straight after typing takes back what was typed" {

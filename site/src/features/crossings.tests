@@ -1,11 +1,11 @@
 // Keeping bundles off the locked ties.
 import test_tabs { BrowserTab, css }
-import ./pages {
+import ../pages {
   drawn, open_survey, open_track, paint, printed_bundles, spreadsheet_rows, test_spur, ties_under,
 }
-import ./rules/sketch { sketch }
-import ./rules/survey { Survey }
-import ./rules/track { Tie }
+import ../rules/sketch { sketch }
+import ../rules/survey { Survey }
+import ../rules/track { Tie }
 
 with test_tabs
 

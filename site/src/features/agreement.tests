@@ -2,8 +2,8 @@
 import csv
 import random
 import test_tabs { BrowserTab, css }
-import ./pages { enter, open_track, save_spreadsheet }
-import ./rules/track { Condition, Tie }
+import ../pages { enter, open_track, save_spreadsheet }
+import ../rules/track { Condition, Tie }
 
 with test_tabs
 

@@ -1,11 +1,11 @@
 // Using spares on failed ties.
 import test_tabs { BrowserTab, css, open_tab }
-import ./pages {
+import ../pages {
   choose_file, drawn, figures, open_file, open_survey, paint, printed_bundles, save_survey,
   spreadsheet_rows, start_survey,
 }
-import ./rules/spares { one_bundle, two_bundles }
-import ./rules/survey { Survey }
+import ../rules/spares { one_bundle, two_bundles }
+import ../rules/survey { Survey }
 
 with test_tabs
 

@@ -1,11 +1,11 @@
 // How far a survey is entered, and what the page says until that's all the way.
 import random
 import test_tabs { BrowserTab, css, open_tab }
-import ./pages {
+import ../pages {
   choose_brush, drawn, enter, open_file, open_track, paint, point_at_tie, save_survey,
   spreadsheet_rows, start_survey,
 }
-import ./rules/sketch { sketch }
+import ../rules/sketch { sketch }
 
 with test_tabs
 

@@ -1,10 +1,10 @@
 // Pinning ties to the list.
 import test_tabs { BrowserTab, css }
-import ./pages {
+import ../pages {
   choose_brush, drawn, enter, figures, open_track, paint, point_at_tie, printed_bundles,
   spreadsheet_rows, ties_under,
 }
-import ./rules/sketch { sketch }
+import ../rules/sketch { sketch }
 
 with test_tabs
 
