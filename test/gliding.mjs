@@ -1,9 +1,9 @@
 #!/usr/bin/env node
 // A finger that stops a glide changes only the view.
 import assert from "node:assert/strict"
-import { failed, middle_of, state_of, texts, track_top } from "./support/page.mjs"
+import { failed, middle_of, start_survey, state_of, texts, track_top } from "./support/page.mjs"
 import { random, run_tests, test } from "./support/runner.mjs"
-import { flick, start_survey, tablet, tap, touch_while_stalled } from "./support/tablet.mjs"
+import { flick, tablet, tap, touch_while_stalled } from "./support/tablet.mjs"
 
 // The number of a tie that's well within view, and where it is.
 async function tie_in_view(tab) {
@@ -12,7 +12,7 @@ async function tie_in_view(tab) {
 }
 
 test("a touch stops a glide and paints nothing, and a tap at rest paints", async tab => {
-  await start_survey(tab, 3250)
+  await start_survey(tab, 3250, tap)
   await tab.touch(...flick, [200, [400, 700]], [40])
   await tab.rest()
   assert.deepEqual(await failed(tab), [])
@@ -24,7 +24,7 @@ test("a touch stops a glide and paints nothing, and a tap at rest paints", async
 })
 
 test("whatever a finger does on track that's gliding, only the view changes", async tab => {
-  await start_survey(tab, 10000)
+  await start_survey(tab, 10000, tap)
   const before = await state_of(tab)
   const endings = { tap: [[40]], hold: [[700]], slide: [[20, [430, 700]], [20, [470, 700]], [20]] }
   const devices = {

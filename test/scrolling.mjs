@@ -1,9 +1,11 @@
 #!/usr/bin/env node
 // A finger that scrolls changes only the view, however slow the device.
 import assert from "node:assert/strict"
-import { can_undo, failed, figures, middle_of, state_of, track_top } from "./support/page.mjs"
+import {
+  can_undo, failed, figures, middle_of, start_survey, state_of, track_top,
+} from "./support/page.mjs"
 import { random, run_tests, test } from "./support/runner.mjs"
-import { flick, start_survey, tablet, tap, touch_while_stalled } from "./support/tablet.mjs"
+import { flick, tablet, tap, touch_while_stalled } from "./support/tablet.mjs"
 
 // A finger that sets off within 40 degrees of straight up, and then may turn any way.
 function drawn_scroll([x, y]) {
@@ -57,7 +59,7 @@ test("a pinch paints nothing, however late the page hears", async tab => {
 })
 
 test("a tap and a slide paint, however late the page hears", async tab => {
-  await start_survey(tab, 300)
+  await start_survey(tab, 300, tap)
   const [first, from, along, to] = await Promise.all([3, 38, 39, 42].map(it => middle_of(tab, it)))
   await touch_while_stalled(tab, [0, first], [20, [first[0] + 3, first[1] - 5]], [20])
   await tab.rest()

@@ -1,9 +1,9 @@
 #!/usr/bin/env node
 // Taps that come hard on the heels of another tap, or of typing.
 import assert from "node:assert/strict"
-import { can_undo, failed, figures, middle_of } from "./support/page.mjs"
+import { can_undo, failed, figures, middle_of, start_survey } from "./support/page.mjs"
 import { run_tests, test } from "./support/runner.mjs"
-import { start_survey, tablet, tap } from "./support/tablet.mjs"
+import { tablet, tap } from "./support/tablet.mjs"
 
 // Each tap is a little way from the one before, as a finger's would be.
 async function tap_quickly(tab, [x, y], count) {
@@ -32,7 +32,7 @@ test("a double tap on Start paints nothing, and a later tap there does", async t
 })
 
 test("quick taps that begin on the track all paint", async tab => {
-  await start_survey(tab, 300)
+  await start_survey(tab, 300, tap)
   const ties = [20, 21, 22], points = await Promise.all(ties.map(tie => middle_of(tab, tie)))
   await tab.touch(...points.flatMap(point => [[80, point], [40]]))
   await tab.rest()
@@ -40,7 +40,7 @@ test("quick taps that begin on the track all paint", async tab => {
 })
 
 test("a tap paints, and so does a slide straight after it", async tab => {
-  await start_survey(tab, 300)
+  await start_survey(tab, 300, tap)
   const [tapped, first, ...rest] = await Promise.all([3, 5, 6, 7, 8, 9].map(it => middle_of(tab, it)))
   await tab.touch([0, tapped], [40], [100, first], ...rest.map(point => [20, point]), [20])
   await tab.rest()

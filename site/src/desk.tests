@@ -1,6 +1,6 @@
 import json
 import test_tabs { BrowserTab, css, open_tab }
-import ./pages { drawn, open_track, point_at_tie }
+import ./pages { drawn, open_sound_track, open_track, point_at_tie, saved_survey }
 import ./rules/sketch { sketch }
 
 with test_tabs
@@ -156,4 +156,14 @@ test "no edit erases a save that its tab missed, and nor does undoing it" {
   for _ in 0..3 { tab.press_in(css("#strip"), "ctrl+z") }
   tab.reload()
   expect drawn(tab, "failed") == [6, 7, 8]
+}
+
+test "Undo goes back 200 steps, and no further" {
+  set_time_limit(120s)
+  tab = open_sound_track(300, is_entered: false)
+  for _ in 0..205 { tab.press("f") }
+  for _ in 0..210 { tab.press("ctrl+z") }
+  expect saved_survey(tab).ties == sketch("FFFFF".pad_end(300, '.'))
+  expect tab.is_visible("Ties 6–300 aren't entered yet, and are counted as sound.")
+  expect tab.is_disabled("Undo")
 }

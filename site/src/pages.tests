@@ -2,7 +2,7 @@
 import json
 import test_tabs { BrowserTab, TestFile, becomes_true, css, open_blank_tab }
 import ./rules/sketch { small_limits }
-import ./rules/survey { Survey }
+import ./rules/survey { Survey, TrackLength }
 import ./rules/track { Tie }
 
 // The width of a window in which a row has this many ties.
@@ -29,6 +29,12 @@ pub fn open_survey(survey: Survey, row_length: Int = 50) -> BrowserTab {
   tab.store(:local, "survey", json.encode(survey))
   tab.visit("/")
   tab
+}
+
+// Opens the page on sound ties, with the limits that it starts with.
+pub fn open_sound_track(length: TrackLength, is_entered: Bool = true) -> BrowserTab {
+  ties = List.filled(length, Tie {})
+  open_survey(Survey { name: "", ties, ties_to_enter: if is_entered { 0 } else { length } })
 }
 
 pub fn open_sample() -> BrowserTab {

@@ -13,13 +13,6 @@ export async function tap(tab, point) {
   await tab.rest()
 }
 
-export async function start_survey(tab, length) {
-  await tap(tab, await tab.middle("button", "New survey"))
-  await tab.read(`document.querySelector("dialog [required]").select()`)
-  await tab.send("Input.insertText", { text: `${length}` })
-  await tap(tab, await tab.middle("dialog .primary"))
-}
-
 // The page hears nothing of these steps until they're over, as on the slowest device.
 export async function touch_while_stalled(tab, ...steps) {
   const time = 150 + steps.reduce((sum, [delay]) => sum + delay, 0)

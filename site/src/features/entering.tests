@@ -2,8 +2,8 @@
 import random
 import test_tabs { BrowserTab, css, open_tab }
 import ../pages {
-  choose_brush, drawn, enter, open_file, open_track, paint, point_at_tie, save_survey,
-  spreadsheet_rows, start_survey,
+  choose_brush, drawn, enter, open_file, open_sound_track, open_track, paint, point_at_tie,
+  save_survey, spreadsheet_rows, start_survey,
 }
 import ../rules/sketch { sketch }
 
@@ -247,4 +247,15 @@ test "ties that aren't entered come before what can't be met, and don't hide it"
     "Not entered,11,11,20,,,,,Counted as sound",
     `Can't be met,4,7,6,,,,,"4 failed in a row, limit 2. Only replacing locked ties would clear it."`,
   ]
+}
+
+test "with no tie entered, no breach has been found so far, and nothing is to be marked" {
+  tab = open_sound_track(30, is_entered: false)
+  tab.click("Breaches")
+  expect tab.texts(css("main .found-list p"))
+    == ["No breach has been found so far, but there are ties still to enter."]
+  tab.set_printing(true)
+  expect tab.texts(css(".printout .notice p"))
+    == ["Ties 1–30 aren't entered yet, and are counted as sound."]
+  expect tab.is_visible("Nothing is to be marked.")
 }

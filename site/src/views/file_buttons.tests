@@ -1,6 +1,7 @@
 import test_tabs { css }
 import ../pages {
-  choose_file, drawn, enter, open_file, open_track, paint, save_survey, spreadsheet_rows,
+  choose_file, drawn, enter, open_file, open_track, paint, save_spreadsheet, save_survey,
+  saved_survey, spreadsheet_rows,
 }
 import ../rules/sketch { sketch }
 
@@ -93,4 +94,12 @@ test "the sample's spreadsheet has the whole job" {
   counts =
     ["Can't be met,", "Drop,", "Replace,"].map(item => rows.count(it => it.starts_with(item)))
   expect counts == [1, 13, 175] and rows.size == 189
+}
+
+test "a file has the survey's name without its outer spaces, or is called Survey" {
+  (name, stem) = each(("", "Survey"), ("   ", "Survey"), (" Mill lead ", "Mill lead"))
+  tab = open_track(sketch("..F.."))
+  enter(tab, "Survey name", name)
+  expect saved_survey(tab).name == name
+  expect save_survey(tab).name == "{stem}.json" and save_spreadsheet(tab).name == "{stem}.csv"
 }

@@ -1,5 +1,5 @@
 import test_tabs { css, open_tab }
-import ../pages { drawn, open_track }
+import ../pages { drawn, enter, figures, open_sound_track, open_track }
 import ../rules/sketch { sketch }
 
 with test_tabs
@@ -36,4 +36,14 @@ test "the sample can be brought back" {
   tab.click("New survey")
   tab.click("Load the sample")
   expect tab.value("Number of ties") == "3250"
+}
+
+test "loading the sample keeps the use of spares, and the size of a bundle" {
+  tab = open_sound_track(30)
+  tab.click("Use spares on failed ties")
+  enter(tab, "Ties in a bundle", "25")
+  tab.click("New survey")
+  tab.click("Load the sample")
+  expect tab.is_checked("Use spares on failed ties") and tab.value("Ties in a bundle") == "25"
+  expect figures(tab) == "52 247 10 1"
 }

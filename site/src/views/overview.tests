@@ -1,5 +1,5 @@
 import test_tabs { BrowserTab, css }
-import ../pages { click_at, enter, open_track, ties_under }
+import ../pages { click_at, enter, open_sound_track, open_track, ties_under }
 import ../rules/sketch { sketch }
 
 with test_tabs
@@ -42,4 +42,22 @@ test "the overview sets the ties that aren't entered apart, just while there are
   enter(tab, "Number of ties", "1500")
   expect box_of(tab, ".map .entered") == "0 30 1300 70"
   expect box_of(tab, ".map .not-entered") == "1300 30 200 70"
+}
+
+fn point_at_place(tab: BrowserTab, tie: Int, length: Int) {
+  width = tab.bounding_box(css("main .map")).width
+  tab.point_at(css("main .map"), width * (F64(tie) - 0.5) / F64(length), 30.0)
+}
+
+test "the cursor follows a drag along the overview, which leaves nothing to undo" {
+  tab = open_sound_track(1000)
+  point_at_place(tab, 200, 1000)
+  tab.pointer_down()
+  for number in [250, 450, 700] {
+    point_at_place(tab, number, 1000)
+    expect ties_under(tab, ".cursor") == (number, number)
+  }
+
+  tab.pointer_up()
+  expect ties_under(tab, ".cursor") == (700, 700) and tab.is_disabled("Undo")
 }
