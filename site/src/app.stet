@@ -3,7 +3,7 @@ import widgets/toasts
 import widgets/tooltips
 import ./fields
 import ./keys
-import ./pointer
+import ./pointer/messages
 import ./screen { Tab }
 import ./views/breach_list { BreachList }
 import ./views/caption { Caption }
@@ -20,7 +20,7 @@ import ./desk
 view Page() {
   live shown_ties = if screen.shows_after { desk.report.after } else { desk.survey.ties }
 
-  <div class.is-pressed={pointer.is_under_messages} on.keydown={keys.press(event)}>
+  <div class.is-pressed={messages.let_press_by} on.keydown={keys.press(event)}>
     <div class="app" on.keydown={fields.press(event)}>
       <Masthead/>
       <main>

@@ -3,7 +3,7 @@ import router
 import storage
 import extra/undo { History }
 import widgets/toasts
-import ./pointer
+import ./pointer/clicks
 import ./rules/brushes { Brush, Stroke }
 import ./rules/report { report_for }
 import ./rules/sample { sample_survey }
@@ -37,7 +37,7 @@ live up_to_date = Drawn {
 // page is drawn as it was, or what was pressed would move away. This has the number of the press.
 var held: (Int, Drawn)? = none
 
-live shown = if @held is some((press, held)) and press == pointer.under_way {
+live shown = if @held is some((press, held)) and press == clicks.under_way {
   held
 } else {
   @up_to_date
@@ -96,7 +96,7 @@ pub fn change(make_change: fn(edit Survey)) { take_step(it => make_change(edit i
 pub fn enter(make_change: fn(edit Survey)) {
   before = @shown
   change(make_change)
-  if pointer.under_way is some(press) { @held = (press, before) }
+  if clicks.under_way is some(press) { @held = (press, before) }
 }
 
 pub fn put_cursor(at: Int) { @place = at.clamp(0, @survey.ties.size - 1) }

@@ -1,12 +1,12 @@
 import icons { Icon }
 import ../desk
-import ../pointer
+import ../pointer/clicks
 import ./file_buttons { ConfirmOpen, FileButtons }
 import ./new_survey { NewSurvey }
 
 // The printout has to have what was typed just before the click.
 fn print() {
-  pointer.finish()
+  clicks.end_press()
   Window.print()
 }
 

@@ -1,6 +1,6 @@
 // The whole track at a glance: how bad its ties are, where it's in breach, and where bundles go.
 import ../desk
-import ../pointer
+import ../pointer/press
 import ../rules/findings { Finding }
 import ../rules/track { Tie }
 import ../screen
@@ -15,7 +15,7 @@ pub view Overview(ties: [Tie], findings: [Finding]) {
   var dragger: Int? = none
 
   fn go_to(event: PointerEvent) {
-    if not pointer.is_aimed() { return }
+    if not press.is_aimed() { return }
     screen.show_tie((event.x / event.width * F64(@size)).floor().to_int_clamped(0, @size - 1))
   }
 
@@ -24,9 +24,7 @@ pub view Overview(ties: [Tie], findings: [Finding]) {
       class="map"
       role="img"
       aria-label="The whole track. Click to go to a place on it."
-      on.pointerdown={
-        if event.button == 0 and pointer.is_pressing(event.id) { @dragger = event.id }
-      }
+      on.pointerdown={if event.button == 0 and press.is_held_by(event.id) { @dragger = event.id }}
       on.mousedown={if @dragger is not none { go_to(event) }}
       on.pointermove={if event.id == @dragger { go_to(event) }}
       on.pointerup={

@@ -1,7 +1,7 @@
 // The whole track, wrapped into rows that fit the window.
 import browser
 import ../desk
-import ../pointer
+import ../pointer/press
 import ../rules/brushes { Stroke }
 import ../rules/rows { RowLength }
 import ../screen
@@ -41,14 +41,14 @@ view Rows(row_length: RowLength) {
   // This is the tie that was pressed, until it's known whether that was meant for it.
   var pressed: Size? = none
 
-  fn press(event: PointerEvent) {
-    if event.button != 0 or not pointer.is_pressing(event.id) { return }
+  fn note_press(event: PointerEvent) {
+    if event.button != 0 or not press.is_held_by(event.id) { return }
     @painter = event.id
     @pressed = Size.of(tie_under(event, row_length))
   }
 
   fn begin() {
-    if not pointer.is_aimed() { return }
+    if not press.is_aimed() { return }
     at = @pressed.take() else return
     if at >= desk.survey.ties.size { return }
     desk.put_cursor(at)
@@ -62,7 +62,7 @@ view Rows(row_length: RowLength) {
   fn drag(event: PointerEvent) {
     if event.id != @painter { return }
     begin()
-    if desk.stroke is none or not pointer.is_dragged() { return }
+    if desk.stroke is none or not press.is_dragged() { return }
     desk.put_cursor(tie_under(event, row_length))
     desk.extend_stroke(desk.cursor)
   }
@@ -71,7 +71,7 @@ view Rows(row_length: RowLength) {
     if event.id != @painter { return }
     drag(event)
     (@painter, @pressed) = (none, none)
-    if not pointer.is_aimed() { return }
+    if not press.is_aimed() { return }
     desk.finish_stroke()
 
     // A sliding finger doesn't move the focus, and a typed limit counts once its field is left.
@@ -83,7 +83,7 @@ view Rows(row_length: RowLength) {
   <div
     class="rows"
     style.--columns={row_length}
-    on.pointerdown={press(event)}
+    on.pointerdown={note_press(event)}
     on.mousedown={begin()}
     on.pointermove={drag(event)}
     on.pointerup={release(event)}

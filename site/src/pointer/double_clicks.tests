@@ -1,12 +1,12 @@
 // The second half of a double click, which may land on something that the first half brought.
 import json
 import test_tabs { BrowserTab, css }
-import ./pages {
+import ../pages {
   choose_brush, choose_file, click_at, click_tie, drawn, enter, figures, middle_of, open_sample,
   open_track, point_at_tie, saved_survey, ties_under,
 }
-import ./rules/sketch { sketch }
-import ./rules/survey { Survey }
+import ../rules/sketch { sketch }
+import ../rules/survey { Survey }
 
 with test_tabs
 

@@ -1,8 +1,8 @@
 import json
 import test_tabs { css }
-import ./pages { drawn, open_track, place_of, saved_survey, window_place_of }
-import ./rules/sketch { sketch }
-import ./rules/survey { Survey }
+import ../pages { drawn, open_track, place_of, saved_survey, window_place_of }
+import ../rules/sketch { sketch }
+import ../rules/survey { Survey }
 
 with test_tabs
 
