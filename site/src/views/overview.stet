@@ -1,6 +1,6 @@
 // The whole track at a glance: how bad its ties are, where it's in breach, and where bundles go.
 import ../desk
-import ../pointer/press
+import ../pointer/area { PressArea }
 import ../rules/findings { Finding }
 import ../rules/track { Tie }
 import ../screen
@@ -12,27 +12,17 @@ const pin_percent = 2.5
 
 pub view Overview(ties: [Tie], findings: [Finding]) {
   live size = ties.size
-  var dragger: Int? = none
 
   fn go_to(event: PointerEvent) {
-    if not press.is_aimed() { return }
     screen.show_tie((event.x / event.width * F64(@size)).floor().to_int_clamped(0, @size - 1))
   }
 
   <div class="overview">
-    <div
+    <PressArea
       class="map"
       role="img"
       aria-label="The whole track. Click to go to a place on it."
-      on.pointerdown={if event.button == 0 and press.is_held_by(event.id) { @dragger = event.id }}
-      on.mousedown={if @dragger is not none { go_to(event) }}
-      on.pointermove={if event.id == @dragger { go_to(event) }}
-      on.pointerup={
-        if event.id != @dragger { return }
-        go_to(event)
-        @dragger = none
-      }
-      on.pointercancel={@dragger = none}
+      on.aim={go_to(value)}
     >
       // Across the picture, one unit is one tie.
       <svg viewBox="0 0 {@size} 130" preserveAspectRatio="none">
@@ -45,7 +35,7 @@ pub view Overview(ties: [Tie], findings: [Finding]) {
       </svg>
       <Pins size={@size}/>
       <span class="here" style.left="{percent(screen.first_in_view, @size)}%"></span>
-    </div>
+    </PressArea>
   </div>
 }
 

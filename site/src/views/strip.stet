@@ -1,6 +1,7 @@
 // The whole track, wrapped into rows that fit the window.
 import browser
 import ../desk
+import ../pointer/area { PressArea }
 import ../pointer/press
 import ../rules/brushes { Stroke }
 import ../rules/rows { RowLength }
@@ -35,21 +36,10 @@ pub view Strip() {
 
 // The pointer is heard here and not on the ties, which come and go as the strip scrolls.
 view Rows(row_length: RowLength) {
-  // This is the pointer that's drawing the stroke, so that a second finger can't disturb it.
-  var painter: Int? = none
-
   // This is the tie that was pressed, until it's known whether that was meant for it.
   var pressed: Size? = none
 
-  fn note_press(event: PointerEvent) {
-    if event.button != 0 or not press.is_held_by(event.id) { return }
-    @painter = event.id
-    @pressed = Size.of(tie_under(event, row_length))
-  }
-
-  fn begin() {
-    if not press.is_aimed() { return }
-    at = @pressed.take() else return
+  fn begin(at: Size) {
     if at >= desk.survey.ties.size { return }
     desk.put_cursor(at)
     brush = screen.brush else return
@@ -59,19 +49,14 @@ view Rows(row_length: RowLength) {
     desk.begin_stroke(Stroke { brush, began: at, ended: at })
   }
 
-  fn drag(event: PointerEvent) {
-    if event.id != @painter { return }
-    begin()
+  fn paint_to(event: PointerEvent) {
+    if @pressed.take() is some(at) { begin(at) }
     if desk.stroke is none or not press.is_dragged() { return }
     desk.put_cursor(tie_under(event, row_length))
     desk.extend_stroke(desk.cursor)
   }
 
-  fn release(event: PointerEvent) {
-    if event.id != @painter { return }
-    drag(event)
-    (@painter, @pressed) = (none, none)
-    if not press.is_aimed() { return }
+  fn finish() {
     desk.finish_stroke()
 
     // A sliding finger doesn't move the focus, and a typed limit counts once its field is left.
@@ -80,22 +65,18 @@ view Rows(row_length: RowLength) {
     }
   }
 
-  <div
+  <PressArea
     class="rows"
     style.--columns={row_length}
-    on.pointerdown={note_press(event)}
-    on.mousedown={begin()}
-    on.pointermove={drag(event)}
-    on.pointerup={release(event)}
-    on.pointercancel={
-      (@painter, @pressed) = (none, none)
-      desk.cancel_stroke()
-    }
+    on.press={@pressed = Size.of(tie_under(value, row_length))}
+    on.aim={paint_to(value)}
+    on.lift={finish()}
+    on.cancel={desk.cancel_stroke()}
   >
     for row in 0..desk.survey.ties.size.ceil_div(row_length) row_height 108 {
       <TrackRow start={row * row_length} length={row_length}/>
     }
-  </div>
+  </PressArea>
 }
 
 // The answer may be past the end of the track.
