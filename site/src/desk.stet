@@ -2,8 +2,8 @@
 import router
 import storage
 import extra/undo { History }
-import widgets/toasts
 import ./pointer/clicks
+import ./refusals
 import ./rules/brushes { Brush, Stroke }
 import ./rules/report { report_for }
 import ./rules/sample { sample_survey }
@@ -128,17 +128,11 @@ pub fn finish_stroke() {
 
 fn paint(edit changed: Survey, drawn: Stroke) {
   painted = changed.painted(drawn)
-  if drawn.brush == :pin and painted == changed { explain_pins() }
+  if drawn.brush == :pin and painted == changed {
+    refusals.explain(:nothing_to_pin, "Only a worn or failed tie that isn't locked can be pinned.")
+  }
+
   changed = painted
-}
-
-// However many ties are tried, one message shows at a time.
-action explain_pins() {
-  skip if running
-
-  duration = 5s
-  toasts.show("Only a worn or failed tie that isn't locked can be pinned.", duration: duration)
-  await sleep(duration)
 }
 
 pub fn cancel_stroke() { @stroke = none }

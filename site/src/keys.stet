@@ -1,8 +1,8 @@
 // The keyboard, which lets an inspector type in a notebook's worth of ties without looking up.
 import widgets/dialog
 import widgets/shortcuts { Command }
-import widgets/toasts
 import ./desk
+import ./refusals
 import ./rules/brushes { Brush }
 import ./screen
 
@@ -84,20 +84,14 @@ pub fn run(action: Action) {
 }
 
 fn paint_at_cursor(brush: Brush) {
-  if desk.is_past_end { return warn_of_end() }
+  if desk.is_past_end {
+    text = "The track ends at tie {desk.survey.ties.size}. Raise the number of ties to go on."
+    return refusals.explain(:past_end, text)
+  }
+
   screen.show_after(false)
   desk.paint_at_cursor(brush)
   screen.reveal_cursor()
-}
-
-// However many letters follow, one warning shows at a time.
-action warn_of_end() {
-  skip if running
-
-  text = "The track ends at tie {desk.survey.ties.size}. Raise the number of ties to go on."
-  duration = 10s
-  toasts.show(text, kind: :warning, duration: duration)
-  await sleep(duration)
 }
 
 // After the last breach comes the first.
