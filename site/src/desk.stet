@@ -93,9 +93,9 @@ fn take_step(make_change: fn(edit Work)) {
 pub fn change(make_change: fn(edit Survey)) { take_step(it => make_change(edit it.survey)) }
 
 // This is for a change that's typed, which may come as a press begins.
-pub fn enter(make_change: fn(edit Survey)) {
+pub fn hold_still(make_change: fn()) {
   before = @shown
-  change(make_change)
+  make_change()
   if clicks.under_way is some(press) { @held = (press, before) }
 }
 

@@ -1,7 +1,65 @@
-// Undo and Redo in the fields of the survey's settings. What's typed in one counts at Enter, or
-// when it's left. Each has an id, and the survey's value in `data-counted`.
+// The fields of the survey's settings, and Undo and Redo in them. What's typed in one counts at
+// Enter, or when it's left.
+//
+// To add a setting, draw one of these fields, with the saved value as `counted`, and change the
+// survey in `on.change`. There's one for each type, since that's what an entry is refused by.
 import browser
+import page
+import ./desk
 import ./keys
+import ./rules/numbers { Between }
+import ./rules/survey { Spacing, least_spacing, most_spacing }
+
+pub view CountField<low, high>(
+  counted: Between<low, high>,
+  on.change: Between<low, high>,
+  ...Field,
+) {
+  <Field
+    type="number"
+    min={low}
+    max={high}
+    counted={counted}
+    value={counted}
+    on.change={desk.hold_still(() => on.change(value))}
+    ...
+  />
+}
+
+pub view SpacingField(counted: Spacing, on.change: Spacing, ...Field) {
+  <Field
+    type="number"
+    min={least_spacing}
+    max={most_spacing}
+    step="0.01"
+    counted={counted}
+    value={counted}
+    on.change={desk.hold_still(() => on.change(value))}
+    ...
+  />
+}
+
+// This has no arrows to step by, and leaves the range to its caller.
+pub view PlainNumberField(counted: Int, on.change: Int, ...Field) {
+  <Field
+    inputmode="numeric"
+    counted={counted}
+    value={counted}
+    on.change={desk.hold_still(() => on.change(value))}
+    ...
+  />
+}
+
+pub view TextField(counted: Text, on.change: Text, ...Field) {
+  <Field counted={counted} value={counted} on.change={desk.hold_still(() => on.change(value))} .../>
+}
+
+// Ctrl+Z knows a setting's field by its `data-counted`, and puts that text back by way of its id.
+view Field<T: Shown>(counted: T, ...input) {
+  var id = page.uuid()
+
+  <input id="setting-{@id}" data-counted="{counted}" .../>
+}
 
 // Whether the field that has the focus holds typing that hasn't been handed in.
 var is_typing = false

@@ -128,3 +128,26 @@ test "typing that's taken back leaves the field with what another tab has saved 
   tab.press("ctrl+z")
   expect tab.value("Ties in a bundle") == "9"
 }
+
+test "a number's field takes both ends of its range, refuses what's beyond, and steps no further" {
+  set_time_limit(120s)
+  tab = open_track(sketch("........"))
+  for (field, low, high) in [
+    ("Curve: most failed in a row", 0, 200),
+    ("Ties in a stretch", 1, 200),
+    ("Ties each side of a joint", 0, 200),
+    ("Ties in a bundle", 1, 200),
+    ("Longest carry, feet", 0, 5280),
+    ("Tie spacing, inches", 10, 60),
+  ] {
+    for (end, beyond, arrow) in [(low, low - 1, "down"), (high, high + 1, "up")] {
+      enter(tab, field, "{end}")
+      at_end = saved_survey(tab)
+      tab.press(arrow)
+      expect tab.value(field).to_float() == F64(end)
+      enter(tab, field, "{beyond}")
+      tab.press("tab")
+      expect tab.value(field).to_float() == F64(end) and saved_survey(tab) == at_end
+    }
+  }
+}

@@ -1,7 +1,8 @@
 // Where to drop bundles of new ties. Places and distances are counted in ties.
+import ./numbers { Between }
 import ./track { Tie }
 
-pub type BundleSize = Int where 1 <= it <= 200, "Enter a whole number from 1 to 200."
+pub type BundleSize = Between<1, 200>
 
 // One bundle is dropped beside the tie `at`, and supplies the replacements for `serves`.
 pub data Drop { at: Size, serves: List<Size> }

@@ -1,8 +1,9 @@
 // The limits that a railroad sets for its ties.
 import json { Json }
+import ./numbers { Between }
 
-pub type TieCount = Int where 0 <= it <= 200, "Enter a whole number from 0 to 200."
-pub type StretchLength = Int where 1 <= it <= 200, "Enter a whole number from 1 to 200."
+pub type TieCount = Between<0, 200>
+pub type StretchLength = Between<1, 200>
 
 // The values that differ between straight track and curves.
 pub data Standard { failed_in_row: TieCount, sound_in_stretch: TieCount, sound_at_joint: TieCount }

@@ -3,6 +3,7 @@ import json { Json }
 import ./brushes { Stroke }
 import ./bundles { BundleSize }
 import ./limits { Limits }
+import ./numbers { Between }
 import ./track { Tie }
 
 // That's about three miles, which the page can still replan at each stroke.
@@ -11,14 +12,18 @@ const most_ties = 10_000
 // That's at the usual spacing.
 pub const ties_in_mile = 3250
 
+// These are in inches.
+pub const least_spacing = 10
+pub const most_spacing = 60
+
 // A spacing counts in hundredths of an inch.
 const units_per_foot = 1200
 
 pub type TrackLength = Int where 1 <= it <= most_ties, "Enter a whole number from 1 to 10,000."
 pub type Track = List<Tie> where 1 <= it.size <= most_ties
 pub type Inches = Decimal(2)
-pub type Spacing = Inches where 10 <= it <= 60, "Enter from 10 to 60 inches."
-pub type Feet = Int where 0 <= it <= 5280, "Enter a whole number from 0 to 5,280."
+pub type Spacing = Inches where least_spacing <= it <= most_spacing
+pub type Feet = Between<0, 5280>
 
 pub data Survey {
   name: Text,

@@ -13,12 +13,12 @@ header {
 h1 { display: flex; align-items: center; gap: 0.5rem; margin: 0 0.75rem 0 0; font-size: 1.1rem; white-space: nowrap }
 h1 :global(svg) { color: var(--worn) }
 
-input { flex: 1 1 6rem; max-width: 22rem; min-width: 0; margin-right: auto; border-color: #ffffff30; background: #ffffff10; color: inherit }
+.name { flex: 1 1 6rem; max-width: 22rem; min-width: 0; margin-right: auto; border-color: #ffffff30; background: #ffffff10; color: inherit }
 
 .print { border-color: var(--worn); background: var(--worn); color: #2b211a; font-weight: 600 }
 
 @media (width < 760px) {
   header { column-gap: 0 }
   h1 { margin-right: auto }
-  input { order: 1; flex-basis: 100%; max-width: none }
+  .name { order: 1; flex-basis: 100%; max-width: none }
 }

@@ -1,5 +1,6 @@
 import icons { Icon }
 import ../desk
+import ../fields { TextField }
 import ../pointer/clicks
 import ./file_buttons { ConfirmOpen, FileButtons }
 import ./new_survey { NewSurvey }
@@ -15,13 +16,12 @@ pub view Masthead() {
 
   <header class="dark">
     <h1><Icon name={icons.train_track}/>"Tie Renewal"</h1>
-    <input
-      id="survey-name"
+    <TextField
+      class="name"
       aria-label="Survey name"
       placeholder="Name this track"
-      value={desk.counted.name}
-      data-counted={desk.counted.name}
-      on.change={desk.enter(it => it.name = value)}
+      counted={desk.counted.name}
+      on.change={desk.change(it => it.name = value)}
     />
     <button class="ghost" aria-label="New survey" on.click={@is_starting = true}>
       <Icon name={icons.plus}/><span class="wide-only">"New survey"</span>
