@@ -1,6 +1,8 @@
+import router
 import widgets/tabs
 import widgets/toasts
 import widgets/tooltips
+import ./desk
 import ./fields
 import ./keys
 import ./pointer/messages
@@ -15,7 +17,6 @@ import ./views/strip { Strip }
 import ./views/summary { Summary }
 import ./views/tables { DropList, MarkingList }
 import ./views/toolbar { Toolbar }
-import ./desk
 
 view Page() {
   live shown_ties = if screen.shows_after { desk.report.after } else { desk.survey.ties }
@@ -24,16 +25,7 @@ view Page() {
     <div class="app" on.keydown={fields.press(event)}>
       <Masthead/>
       <main>
-        if desk.is_unreadable {
-          <p class="alert warning" role="alert">
-            "The saved survey couldn't be read, so this isn't your latest work."
-          </p>
-        }
-        if desk.is_unsaved {
-          <p class="alert danger" role="alert">
-            "This browser can't keep the survey. Use Save to keep it as a file before you leave."
-          </p>
-        }
+        <StorageWarnings/>
         <Summary/>
         <Overview ties={@shown_ties} findings={screen.highlights}/>
         <Workspace/>
@@ -45,6 +37,25 @@ view Page() {
     </div>
     <Sheet/>
   </div>
+}
+
+view StorageWarnings() {
+  task guard_unsaved_work {
+    run while desk.is_unsaved
+
+    await router.ask_before_leaving("This survey isn't saved in the browser. Leave anyway?")
+  }
+
+  if desk.is_unreadable {
+    <p class="alert warning" role="alert">
+      "The saved survey couldn't be read, so this isn't your latest work."
+    </p>
+  }
+  if desk.is_unsaved {
+    <p class="alert danger" role="alert">
+      "This browser can't keep the survey. Use Save to keep it as a file before you leave."
+    </p>
+  }
 }
 
 view Workspace() {

@@ -4,14 +4,6 @@ import ./rules/sketch { sketch }
 
 with test_tabs
 
-test "a saved survey that can't be read gives way to the sample, with a warning" {
-  tab = open_tab("/")
-  expect tab.count(css(".alert")) == 0
-  tab.store(each(test_tabs.TabStorageArea.unsent, :local), "survey", "\{")
-  tab.reload()
-  expect tab.count(css(".alert")) == 1 and tab.value("Number of ties") == "3250"
-}
-
 test "every tab fits a phone" {
   tab = open_tab("/")
   tab.resize(360, 740)

@@ -1,11 +1,11 @@
 // The fields of the survey's settings, and Undo and Redo in them. What's typed in one counts at
 // Enter, or when it's left.
 //
-// To add a setting, draw one of these fields, with the saved value as `counted`, and change the
-// survey in `on.change`. There's one for each type, since that's what an entry is refused by.
+// To add a setting, draw the field for its type, which is what entries are refused by. Give it the
+// value in `saved.survey` as `counted`, and call `edits.change` in its `on.change`.
 import browser
 import page
-import ./desk
+import ./hold
 import ./keys
 import ./rules/numbers { Between }
 import ./rules/survey { Spacing, least_spacing, most_spacing }
@@ -21,7 +21,7 @@ pub view CountField<low, high>(
     max={high}
     counted={counted}
     value={counted}
-    on.change={desk.hold_still(() => on.change(value))}
+    on.change={hold.conceal(() => on.change(value))}
     ...
   />
 }
@@ -34,7 +34,7 @@ pub view SpacingField(counted: Spacing, on.change: Spacing, ...Field) {
     step="0.01"
     counted={counted}
     value={counted}
-    on.change={desk.hold_still(() => on.change(value))}
+    on.change={hold.conceal(() => on.change(value))}
     ...
   />
 }
@@ -45,13 +45,13 @@ pub view PlainNumberField(counted: Int, on.change: Int, ...Field) {
     inputmode="numeric"
     counted={counted}
     value={counted}
-    on.change={desk.hold_still(() => on.change(value))}
+    on.change={hold.conceal(() => on.change(value))}
     ...
   />
 }
 
 pub view TextField(counted: Text, on.change: Text, ...Field) {
-  <Field counted={counted} value={counted} on.change={desk.hold_still(() => on.change(value))} .../>
+  <Field counted={counted} value={counted} on.change={hold.conceal(() => on.change(value))} .../>
 }
 
 // Ctrl+Z knows a setting's field by its `data-counted`, and puts that text back by way of its id.

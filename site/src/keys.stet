@@ -1,10 +1,13 @@
 // The keyboard, which lets an inspector type in a notebook's worth of ties without looking up.
 import widgets/dialog
 import widgets/shortcuts { Command }
+import ./cursor
 import ./desk
+import ./edits
 import ./refusals
 import ./rules/brushes { Brush }
 import ./screen
+import ./stroke
 
 pub type Action =
   | paint(Brush)
@@ -50,7 +53,7 @@ var shows_help = false
 
 pub fn press(event: KeyEvent) {
   var commands = copy page_commands
-  if desk.stroke is not none {
+  if stroke.in_progress is not none {
     commands.push(cancel_command)
   } else if screen.tab == :track {
     commands.extend(track_commands + capitals)
@@ -76,28 +79,28 @@ pub fn run(action: Action) {
     :step(ties) => screen.move_cursor(ties)
     :change_row(rows) => screen.move_cursor(rows * screen.row_length)
     :next_breach => show_next_breach()
-    :cancel => desk.cancel_stroke()
-    :undo => screen.follow_cursor(() => desk.undo())
-    :redo => screen.follow_cursor(() => desk.redo())
+    :cancel => stroke.cancel()
+    :undo => screen.follow_cursor(() => edits.undo())
+    :redo => screen.follow_cursor(() => edits.redo())
     :help => @shows_help = true
   }
 }
 
 fn paint_at_cursor(brush: Brush) {
-  if desk.is_past_end {
+  if cursor.is_past_end {
     text = "The track ends at tie {desk.survey.ties.size}. Raise the number of ties to go on."
     return refusals.explain(:past_end, text)
   }
 
   screen.show_after(false)
-  desk.paint_at_cursor(brush)
+  edits.paint_at_cursor(brush)
   screen.reveal_cursor()
 }
 
 // After the last breach comes the first.
 fn show_next_breach() {
   first = screen.highlights.first() else return
-  next = screen.highlights.first_where(finding => finding.from > desk.cursor) else first
+  next = screen.highlights.first_where(finding => finding.from > cursor.at) else first
   screen.show_tie(next.from)
 }
 

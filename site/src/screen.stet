@@ -1,9 +1,12 @@
 // What the inspector is looking at and holding. None of this is saved.
 import widgets/toasts
+import ./cursor
 import ./desk
+import ./edits
 import ./rules/brushes { Brush }
 import ./rules/rows { RowLength }
 import ./rules/survey { Survey }
+import ./stroke
 
 pub table Tab | label: Str {
   track       | "Track"
@@ -43,22 +46,22 @@ pub fn choose_brush(chosen: Brush?) { @brush = chosen }
 
 pub fn show_after(is_after: Bool) { @shows_after = is_after }
 
-pub fn reveal_cursor() { Window.reveal_row("strip", "{desk.cursor / @row_length}") }
+pub fn reveal_cursor() { Window.reveal_row("strip", "{cursor.at / @row_length}") }
 
 pub fn move_cursor(ties: Int) {
-  desk.move_cursor(ties)
+  cursor.move_by(ties)
   reveal_cursor()
 }
 
 // The track stays where it's been scrolled to, unless the step moves the cursor.
 pub fn follow_cursor(take_step: fn()) {
-  before = desk.cursor
+  before = cursor.at
   take_step()
-  if desk.cursor != before { reveal_cursor() }
+  if cursor.at != before { reveal_cursor() }
 }
 
 pub fn choose_tab(chosen: Tab) {
-  desk.cancel_stroke()
+  stroke.cancel()
   @tab = chosen
 }
 
@@ -66,14 +69,14 @@ pub fn note_scroll(first: Size) { @first_in_view = first }
 
 pub fn show_tie(at: Int) {
   choose_tab(:track)
-  desk.put_cursor(at)
-  @first_in_view = desk.cursor
+  cursor.put(at)
+  @first_in_view = cursor.at
   @jumps += 1
   Window.focus("strip")
 }
 
 pub fn start_on(survey: Survey) {
-  desk.change(it => it = survey)
+  edits.change(it => it = survey)
   @shows_after = false
   show_tie(0)
   toasts.show("The survey was replaced. You can undo that.")

@@ -1,5 +1,6 @@
 // The words that explain the picture of the track.
 import icons { Icon }
+import ../cursor
 import ../desk
 import ../keys
 import ../rules/checks { Rule }
@@ -8,7 +9,7 @@ import ../screen
 
 pub view Caption() {
   <div class="caption">
-    <p role="status">{describe_tie(desk.survey, desk.report, desk.cursor)}</p>
+    <p role="status">{describe_tie(desk.survey, desk.report, cursor.at)}</p>
     <p class="muted">
       "Click or drag to paint, or type " <kbd>"S"</kbd> " " <kbd>"W"</kbd> " " <kbd>"F"</kbd> ". "
       <button class="link" on.click={keys.run(:help)}>"All keys"</button>

@@ -1,13 +1,14 @@
 import icons { Icon }
-import ../desk
+import ../edits
 import ../fields { TextField }
-import ../pointer/clicks
+import ../hold
+import ../saved
 import ./file_buttons { ConfirmOpen, FileButtons }
 import ./new_survey { NewSurvey }
 
-// The printout has to have what was typed just before the click.
+// The page may be held as it was before some typing, which the printout has to have.
 fn print() {
-  clicks.end_press()
+  hold.release()
   Window.print()
 }
 
@@ -20,8 +21,8 @@ pub view Masthead() {
       class="name"
       aria-label="Survey name"
       placeholder="Name this track"
-      counted={desk.counted.name}
-      on.change={desk.change(it => it.name = value)}
+      counted={saved.survey.name}
+      on.change={edits.change(it => it.name = value)}
     />
     <button class="ghost" aria-label="New survey" on.click={@is_starting = true}>
       <Icon name={icons.plus}/><span class="wide-only">"New survey"</span>

@@ -1,13 +1,17 @@
 // The railroad's limits, and how new ties are delivered.
 import widgets/toasts
 import ../desk
+import ../edits
 import ../fields { CountField, PlainNumberField, SpacingField }
 import ../rules/limits { Standard }
 import ../rules/survey { TrackLength }
+import ../saved
 import ./caption { Key }
 
 pub view Settings() {
-  live limits = desk.counted.limits
+  // The fields show what's saved, or a number would jump back while the page is held for a press.
+  // The words round them are held like the rest of the page, since they can move what's pressed.
+  live limits = saved.survey.limits
 
   <aside aria-label="Limits and bundles">
     <section>
@@ -26,12 +30,12 @@ pub view Settings() {
         <StandardFields
           title="Straight"
           standard={@limits.straight}
-          on.change={desk.change(it => it.limits.straight = value)}
+          on.change={edits.change(it => it.limits.straight = value)}
         />
         <StandardFields
           title="Curve"
           standard={@limits.curve}
-          on.change={desk.change(it => it.limits.curve = value)}
+          on.change={edits.change(it => it.limits.curve = value)}
         />
       </div>
       for caution in desk.survey.limits.cautions() {
@@ -41,14 +45,14 @@ pub view Settings() {
         "Ties in a stretch"
         <CountField
           counted={@limits.stretch}
-          on.change={desk.change(it => it.limits.stretch = value)}
+          on.change={edits.change(it => it.limits.stretch = value)}
         />
       </label>
       <label>
         "Ties each side of a joint"
         <CountField
           counted={@limits.joint_reach}
-          on.change={desk.change(it => it.limits.joint_reach = value)}
+          on.change={edits.change(it => it.limits.joint_reach = value)}
         />
       </label>
       <p class="note">
@@ -89,22 +93,22 @@ view Delivery() {
     <label>
       "Ties in a bundle"
       <CountField
-        counted={desk.counted.bundle_size}
-        on.change={desk.change(it => it.bundle_size = value)}
+        counted={saved.survey.bundle_size}
+        on.change={edits.change(it => it.bundle_size = value)}
       />
     </label>
     <label>
       "Longest carry, feet"
       <CountField
-        counted={desk.counted.longest_carry}
-        on.change={desk.change(it => it.longest_carry = value)}
+        counted={saved.survey.longest_carry}
+        on.change={edits.change(it => it.longest_carry = value)}
       />
     </label>
     <label class="choice">
       <input
         type="checkbox"
-        checked={desk.counted.uses_spares}
-        on.change={desk.change(it => it.uses_spares = checked)}
+        checked={saved.survey.uses_spares}
+        on.change={edits.change(it => it.uses_spares = checked)}
       />
       "Use spares on failed ties"
     </label>
@@ -116,8 +120,8 @@ view Measurements() {
   fn resize(entered: Int) {
     length = TrackLength.of(entered)
       else return toasts.show("Number of ties: Enter from 1 to 10,000.", kind: :error)
-    lost = desk.counted.ties.size - length
-    desk.change(it => it.resize(length))
+    lost = saved.survey.ties.size - length
+    edits.change(it => it.resize(length))
     if lost > 0 {
       toasts.show("Took {lost.with_noun("tie", "ties")} off the end. You can undo that.")
     }
@@ -127,13 +131,13 @@ view Measurements() {
     <h2>"This track"</h2>
     <label>
       "Number of ties"
-      <PlainNumberField counted={desk.counted.ties.size} on.change={resize(value)}/>
+      <PlainNumberField counted={saved.survey.ties.size} on.change={resize(value)}/>
     </label>
     <label>
       "Tie spacing, inches"
       <SpacingField
-        counted={desk.counted.spacing}
-        on.change={desk.change(it => it.spacing = value)}
+        counted={saved.survey.spacing}
+        on.change={edits.change(it => it.spacing = value)}
       />
     </label>
   </section>

@@ -1,11 +1,14 @@
 // The whole track, wrapped into rows that fit the window.
 import browser
+import ../cursor
 import ../desk
+import ../edits
 import ../pointer/area { PressArea }
 import ../pointer/press
 import ../rules/brushes { Stroke }
 import ../rules/rows { RowLength }
 import ../screen
+import ../stroke
 import ./track_row { TrackRow }
 
 // This is in pixels, and matches track_row.css.
@@ -41,23 +44,23 @@ view Rows(row_length: RowLength) {
 
   fn begin(at: Size) {
     if at >= desk.survey.ties.size { return }
-    desk.put_cursor(at)
+    cursor.put(at)
     brush = screen.brush else return
 
     // Paint records what was found, and wouldn't show on a tie that's drawn as new.
     screen.show_after(false)
-    desk.begin_stroke(Stroke { brush, began: at, ended: at })
+    stroke.begin(Stroke { brush, began: at, ended: at })
   }
 
   fn paint_to(event: PointerEvent) {
     if @pressed.take() is some(at) { begin(at) }
-    if desk.stroke is none or not press.is_dragged() { return }
-    desk.put_cursor(tie_under(event, row_length))
-    desk.extend_stroke(desk.cursor)
+    if stroke.in_progress is none or not press.is_dragged() { return }
+    cursor.put(tie_under(event, row_length))
+    stroke.extend(cursor.at)
   }
 
   fn finish() {
-    desk.finish_stroke()
+    edits.finish_stroke()
 
     // A sliding finger doesn't move the focus, and a typed limit counts once its field is left.
     if document.get_element_by_id("strip")?.as<HTMLElement>() is some(strip) {
@@ -71,7 +74,7 @@ view Rows(row_length: RowLength) {
     on.press={@pressed = Size.of(tie_under(value, row_length))}
     on.aim={paint_to(value)}
     on.lift={finish()}
-    on.cancel={desk.cancel_stroke()}
+    on.cancel={stroke.cancel()}
   >
     for row in 0..desk.survey.ties.size.ceil_div(row_length) row_height 108 {
       <TrackRow start={row * row_length} length={row_length}/>

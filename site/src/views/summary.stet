@@ -1,5 +1,6 @@
 // The four figures that sum up the job, under a notice of any ties that they only take to be sound.
 import ../desk
+import ../edits
 
 pub view Summary() {
   live listed = desk.report.list.size
@@ -14,7 +15,7 @@ pub view Summary() {
   if desk.notice is some(notice) {
     <div class="notice alert warning">
       <p>{notice}</p>
-      <button class="small" on.click={desk.change(it => it.ties_to_enter = 0)}>
+      <button class="small" on.click={edits.change(it => it.ties_to_enter = 0)}>
         "The rest are sound"
       </button>
     </div>

@@ -1,5 +1,5 @@
 import icons { Icon }
-import ../desk
+import ../edits
 import ../keys
 import ../rules/brushes { Brush }
 import ../screen
@@ -41,7 +41,7 @@ pub view Toolbar() {
       class="ghost icon"
       aria-label="Undo"
       data-tip="Undo"
-      disabled={not desk.can_undo}
+      disabled={not edits.can_undo}
       on.click={keys.run(:undo)}
     >
       <Icon name={icons.undo_2}/>
@@ -50,7 +50,7 @@ pub view Toolbar() {
       class="ghost icon"
       aria-label="Redo"
       data-tip="Redo"
-      disabled={not desk.can_redo}
+      disabled={not edits.can_redo}
       on.click={keys.run(:redo)}
     >
       <Icon name={icons.redo_2}/>

@@ -1,5 +1,6 @@
 // One row of the track, seen from above.
 import icons { Icon }
+import ../cursor
 import ../desk
 import ../rules/bundles { Drop }
 import ../rules/findings { Finding }
@@ -46,12 +47,8 @@ pub view TrackRow(start: Size, length: RowLength) {
       piece = piece_of(finding.from, finding.to, start, length) else continue
       <Band piece={piece} class="stuck"><span>"Can't be met"</span></Band>
     }
-    if start <= desk.cursor < @end {
-      <div
-        class="cursor"
-        style.--from={desk.cursor - start}
-        style.--to={desk.cursor - start + 1}
-      ></div>
+    if start <= cursor.at < @end {
+      <div class="cursor" style.--from={cursor.at - start} style.--to={cursor.at - start + 1}></div>
     }
     for index, drop in desk.report.drops key index {
       if not (start <= drop.at < @end) { continue }
