@@ -2,7 +2,7 @@
 import json
 import random
 import test_tabs { BrowserTab, css }
-import ./pages { enter, figures, open_sample, open_track, saved_survey }
+import ./pages { figures, open_sample, open_track, saved_survey, set_field }
 import ./rules/sample { sample_survey }
 import ./rules/sketch { sketch }
 import ./rules/survey { Survey }
@@ -11,7 +11,7 @@ with test_tabs
 
 test "Ctrl+Z in Number of ties brings back the ties that were cut off" {
   tab = open_sample()
-  enter(tab, "Number of ties", "325")
+  set_field(tab, "Number of ties", "325")
   tab.press("ctrl+z")
   expect tab.value("Number of ties") == "3250" and tab.is_visible("in 3,250 ties")
   expect figures(tab) == "52 175 13 1" and tab.count(css(".notice")) == 0
@@ -25,7 +25,7 @@ test "Ctrl+Z in Number of ties brings back the ties that were cut off" {
 
 test "Ctrl+Z in Ties in a bundle brings back the bundles" {
   tab = open_sample()
-  enter(tab, "Ties in a bundle", "25")
+  set_field(tab, "Ties in a bundle", "25")
   expect figures(tab) == "52 175 10 1"
   tab.press("ctrl+z")
   expect tab.value("Ties in a bundle") == "16" and figures(tab) == "52 175 13 1"
@@ -72,18 +72,18 @@ test "whatever is typed and undone in a field, each setting shows what the surve
     shown = tab.value(field)
     match step {
       :count => {
-        enter(tab, field, fresh)
+        set_field(tab, field, fresh)
         done.push(replace(edit now, saved_survey(tab)))
         undone.clear()
         expect tab.value(field) == fresh
       }
-      :retype => enter(tab, field, shown)
+      :retype => set_field(tab, field, shown)
       :take_back => {
         tab.type(field, if index % 2 == 0 { fresh } else { shown })
         for key in ["ctrl+shift+z", "ctrl+z"] { tab.press(key) }
       }
       :refuse => if field != "Survey name" {
-        enter(tab, field, "1.125")
+        set_field(tab, field, "1.125")
         tab.press("ctrl+z")
       }
       :undo_key => tab.press_in(field, "ctrl+z")
@@ -109,7 +109,7 @@ test "whatever is typed and undone in a field, each setting shows what the surve
 
 test "Ctrl+Z in a field that isn't a setting takes back its own typing, and no setting's" {
   tab = open_track(sketch("F".repeat(60)))
-  enter(tab, "Number of ties", "30")
+  set_field(tab, "Number of ties", "30")
   shortened = saved_survey(tab)
   (button, field) =
     each(("Marking list", css("main input[type=search]")), ("New survey", "Line and mileposts"))
@@ -141,11 +141,11 @@ test "a number's field takes both ends of its range, refuses what's beyond, and 
     ("Tie spacing, inches", 10, 60),
   ] {
     for (end, beyond, arrow) in [(low, low - 1, "down"), (high, high + 1, "up")] {
-      enter(tab, field, "{end}")
+      set_field(tab, field, "{end}")
       at_end = saved_survey(tab)
       tab.press(arrow)
       expect tab.value(field).to_float() == F64(end)
-      enter(tab, field, "{beyond}")
+      set_field(tab, field, "{beyond}")
       tab.press("tab")
       expect tab.value(field).to_float() == F64(end) and saved_survey(tab) == at_end
     }

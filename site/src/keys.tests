@@ -40,7 +40,7 @@ test "letters past the last tie are refused, and typing goes on once the track i
   for key in ["s", "s", "w", "left", "f", "s", "right", "w"] { tab.press(key) }
   expect drawn(tab, "failed") == [3] and drawn(tab, "worn") == []
   expect tab.count(css(".toast"), showing: "The track ends at tie 3") == 1
-  pages.enter(tab, "Number of ties", "5")
+  pages.set_field(tab, "Number of ties", "5")
   tab.press_in(css("#strip"), "w")
   expect drawn(tab, "failed") == [3] and drawn(tab, "worn") == [4]
 }

@@ -122,7 +122,7 @@ pub fn paint(tab: BrowserTab, brush: Str, from: Int, to: Int, row_length: Int = 
   tab.pointer_up()
 }
 
-pub fn enter(tab: BrowserTab, field: Str, text: Str) {
+pub fn set_field(tab: BrowserTab, field: Str, text: Str) {
   tab.type(field, text)
   tab.press("enter")
 }

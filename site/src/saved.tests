@@ -67,8 +67,8 @@ fn make(tab: BrowserTab, made: Edit) {
   match made {
     :key => tab.press("w")
     :stroke => pages.paint(tab, "Curve", 2, 4)
-    :limit => pages.enter(tab, "Ties in a stretch", "9")
-    :length => pages.enter(tab, "Number of ties", "12")
+    :limit => pages.set_field(tab, "Ties in a stretch", "9")
+    :length => pages.set_field(tab, "Number of ties", "12")
     :undo => tab.click("Undo")
     :redo => tab.click("Redo")
   }

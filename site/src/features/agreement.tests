@@ -2,7 +2,7 @@
 import csv
 import random
 import test_tabs { BrowserTab, css }
-import ../pages { enter, open_track, save_spreadsheet }
+import ../pages { open_track, save_spreadsheet, set_field }
 import ../rules/track { Condition, Tie }
 
 with test_tabs
@@ -87,9 +87,9 @@ test "the screen, the printout and the spreadsheet name the same unmet limits, m
   set_time_limit(120s)
   seed = each(1..=6)
   tab = open_track(drawn_track(seed))
-  enter(tab, "Ties in a bundle", "{seed}")
-  enter(tab, "Straight: most failed in a row", "{seed % 3}")
-  enter(tab, "Curve: least sound in a stretch", "{seed + 2}")
+  set_field(tab, "Ties in a bundle", "{seed}")
+  set_field(tab, "Straight: most failed in a row", "{seed % 3}")
+  set_field(tab, "Curve: least sound in a stretch", "{seed + 2}")
   if seed > 2 { tab.click("Use spares on failed ties") }
   if seed % 2 == 0 { tab.click("After the work") }
 

@@ -17,8 +17,8 @@ fn short_carry(ties: [Tie]) -> Survey { Survey { ..test_spur(ties), longest_carr
 // The ties that the only bundle is centered on, on the track and in the overview.
 fn flags(tab: BrowserTab) -> (Int, Int) {
   (first, last) = ties_under(tab, ".track-row .drop")
-  (map, pin) = (tab.bounding_box(css("main .map")), tab.bounding_box(css("main .pin")))
-  place = (pin.x + pin.width / 2.0 - map.x) / map.width * 30.0
+  (map, flag) = (tab.bounding_box(css("main .map")), tab.bounding_box(css("main .flag")))
+  place = (flag.x + flag.width / 2.0 - map.x) / map.width * 30.0
   ((first + last) / 2, place.floor().to_int_clamped(0, 9999) + 1)
 }
 

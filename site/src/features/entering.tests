@@ -2,8 +2,8 @@
 import random
 import test_tabs { BrowserTab, css, open_tab }
 import ../pages {
-  choose_brush, drawn, enter, open_file, open_sound_track, open_track, paint, point_at_tie,
-  save_survey, spreadsheet_rows, start_survey,
+  choose_brush, drawn, open_file, open_sound_track, open_track, paint, point_at_tie, save_survey,
+  set_field, spreadsheet_rows, start_survey,
 }
 import ../rules/sketch { sketch }
 
@@ -83,7 +83,7 @@ test "after any edit, the screen, the printout and the spreadsheet name the ties
       "curve" => paint(tab, "Curve", from, to)
       "length" => {
         length = 6 + rng.below(5)
-        enter(tab, "Number of ties", "{length}")
+        set_field(tab, "Number of ties", "{length}")
         now = Progress { entered: min(now.entered, length), length }
       }
       "rest" => if now.entered < now.length {
@@ -173,11 +173,11 @@ test "the rest are sound in one step, and ties that are added aren't entered" {
   tab.press("ctrl+z")
   expect remaining(tab) == "11–20" and not tab.is_visible("the list clears every limit")
   tab.press("ctrl+shift+z")
-  enter(tab, "Number of ties", "21")
+  set_field(tab, "Number of ties", "21")
   expect tab.is_visible("Tie 21 isn't entered yet, and is counted as sound.")
-  enter(tab, "Number of ties", "15")
+  set_field(tab, "Number of ties", "15")
   expect remaining(tab) == ""
-  enter(tab, "Number of ties", "18")
+  set_field(tab, "Number of ties", "18")
   expect remaining(tab) == "16–18"
 }
 
@@ -241,7 +241,7 @@ test "the notice is printed above the figures, without its button" {
 
 test "ties that aren't entered come before what can't be met, and don't hide it" {
   tab = open_track(sketch("...FFFF...", locks: "   LLLL"))
-  enter(tab, "Number of ties", "11")
+  set_field(tab, "Number of ties", "11")
   expect tab.is_visible("left after the work") and remaining(tab) == "11"
   expect spreadsheet_rows(tab) == [
     "Not entered,11,11,20,,,,,Counted as sound",

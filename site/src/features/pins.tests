@@ -1,7 +1,7 @@
 // Pinning ties to the list.
 import test_tabs { BrowserTab, css }
 import ../pages {
-  choose_brush, drawn, enter, figures, open_track, paint, point_at_tie, printed_bundles,
+  choose_brush, drawn, figures, open_track, paint, point_at_tie, printed_bundles, set_field,
   spreadsheet_rows, ties_under,
 }
 import ../rules/sketch { sketch }
@@ -73,7 +73,7 @@ test "P pins or unpins and steps on, even from a tie that it can't pin" {
 
 test "pinning enters no ties" {
   tab = open_track(sketch("..F."))
-  enter(tab, "Number of ties", "8")
+  set_field(tab, "Number of ties", "8")
   paint(tab, "Pin", 1, 8)
   expect drawn(tab, "pinned") == [3] and drawn(tab, "not-entered") == [5, 6, 7, 8]
 }

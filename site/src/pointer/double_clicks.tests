@@ -2,8 +2,8 @@
 import json
 import test_tabs { BrowserTab, css }
 import ../pages {
-  choose_brush, choose_file, click_at, click_tie, drawn, enter, figures, middle_of, open_sample,
-  open_track, point_at_tie, saved_survey, ties_under,
+  choose_brush, choose_file, click_at, click_tie, drawn, figures, middle_of, open_sample,
+  open_track, point_at_tie, saved_survey, set_field, ties_under,
 }
 import ../rules/sketch { sketch }
 import ../rules/survey { Survey }
@@ -60,7 +60,9 @@ fn bring_up(tab: BrowserTab, control: Control) -> Text {
     :start | :cancel | :load_sample => tab.click("New survey")
     :replace_it => choose_file(tab, json.encode(Survey { name: "", ties: bad_track }))
     :close_help => tab.click("All keys")
-    :dismiss => for field in ["Ties in a bundle", "Ties in a stretch"] { enter(tab, field, "0") }
+    :dismiss => for field in ["Ties in a bundle", "Ties in a stretch"] {
+      set_field(tab, field, "0")
+    }
   }
 
   match control {
@@ -81,7 +83,7 @@ test "no double click that begins off the track paints, and a later click does" 
   set_time_limit(120s)
   control = each(Control.all)
   tab = open_track(bad_track)
-  enter(tab, "Longest carry, feet", "0")
+  set_field(tab, "Longest carry, feet", "0")
   tab.reload()
   before = saved_survey(tab)
   choose_brush(tab, "Locked")

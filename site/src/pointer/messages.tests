@@ -7,7 +7,7 @@ with test_tabs
 test "a message that what was typed brings up doesn't take the click" {
   tab = open_track(sketch(".".repeat(300)))
   tab.resize(1280, 620)
-  pages.enter(tab, "Number of ties", "250")
+  pages.set_field(tab, "Number of ties", "250")
   tab.type("Number of ties", "200")
   place = tab.bounding_box(css(".choice"))
   tab.point_at(css("html"), place.x + 50.0, place.y + 10.0)

@@ -1,27 +1,27 @@
 import ./sketch { sketch }
 
-const open_track = sketch(".".repeat(40))
+const unlocked_track = sketch(".".repeat(40))
 
-expect place_drops([], open_track, 16, 100) == []
+expect place_drops([], unlocked_track, 16, 100) == []
 
 test "a full bundle goes by its middle tie, and the rest get another" {
-  expect place_drops([10, 12, 13, 31], open_track, 3, 100)
+  expect place_drops([10, 12, 13, 31], unlocked_track, 3, 100)
     == [Drop { at: 12, serves: [10, 12, 13] }, Drop { at: 31, serves: [31] }]
 }
 
 test "a bundle isn't used up on a tie that's nearer the next" {
-  expect place_drops([10, 12, 30, 31], open_track, 3, 100)
+  expect place_drops([10, 12, 30, 31], unlocked_track, 3, 100)
     == [Drop { at: 10, serves: [10, 12] }, Drop { at: 30, serves: [30, 31] }]
 }
 
 test "a bundle moves off the middle to reach its farthest tie" {
-  drops = place_drops([0, 1, 2, 20], open_track, 16, 10)
+  drops = place_drops([0, 1, 2, 20], unlocked_track, 16, 10)
   expect drops == [Drop { at: 10, serves: [0, 1, 2, 20] }]
   expect drops[0].longest_carry() == 10
 }
 
 test "a tie that's out of reach gets a bundle of its own" {
-  expect place_drops([0, 1, 2, 21], open_track, 16, 10).map(drop => drop.at) == [1, 21]
+  expect place_drops([0, 1, 2, 21], unlocked_track, 16, 10).map(drop => drop.at) == [1, 21]
 }
 
 // The places of the drops, with a carry of 10. The locks are drawn from place 0.

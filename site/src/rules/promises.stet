@@ -1,7 +1,9 @@
-// What a report promises an inspector. These are about rows, stretches and joints as wording.stet
-// has them, so a tie that the checks overlook would break a proof here. None of this is built.
+// What a report promises an inspector. These are about rows, stretches and joints as
+// definitions.stet has them, so a tie that the checks overlook would break a proof here. None of
+// this is built.
 import ./bundles { is_best_placed }
 import ./checks { Check, Rule, all_checks, breaches }
+import ./definitions { is_long_row, is_real, is_weak_joint, is_weak_stretch, under_joint }
 import ./findings { Finding, is_tight, sums_up }
 import ./limits { Limits }
 import ./lists { Delivery, Mark }
@@ -11,7 +13,6 @@ import ./spares { takes_the_best }
 import ./survey { Survey }
 import ./track { Tie }
 import ./verdict { verdict_on }
-import ./wording { is_long_row, is_real, is_weak_joint, is_weak_stretch, under_joint }
 
 // Every breach is named, both as the track was found and after the work, and nothing else is.
 pub proof fn names_every_breach(survey: Survey, report: Report) {
@@ -45,10 +46,10 @@ pub proof fn holds_rows_to_the_curve(
 
   broken = breaches(all_checks(walked, limits), ties)
   prove every check in broken { is_real(walked, ties, limits, check) } by {
-    wording.finds_nothing_else(walked, ties, limits, check)
+    definitions.finds_nothing_else(walked, ties, limits, check)
   }
 
-  wording.finds_every_long_row(walked, ties, limits, from, to, at)
+  definitions.finds_every_long_row(walked, ties, limits, from, to, at)
   prove any check in broken {
     check.rule == :row and check.from <= at < check.to and check.is_curve
   }
@@ -70,9 +71,9 @@ pub proof fn gives_up_on_no_tie(survey: Survey, report: Report, finding: Finding
   prove any check in left { check.from <= at < check.to } by {
     match finding.rule {
       :row => {
-        wording.finds_nothing_else(survey.ties, report.after, survey.limits, finding.worst)
+        definitions.finds_nothing_else(survey.ties, report.after, survey.limits, finding.worst)
         (from, to) = (finding.from, finding.to)
-        wording.finds_every_long_row(survey.ties, report.after, survey.limits, from, to, at)
+        definitions.finds_every_long_row(survey.ties, report.after, survey.limits, from, to, at)
       }
       :stretch | :joint => {}
     }
@@ -99,7 +100,7 @@ pub proof fn wastes_no_tie(survey: Survey, report: Report, rival: List<Bool>) {
   checks = all_checks(survey.ties, survey.limits)
   after = renewed(survey.ties, rival)
   prove every check in breaches(checks, after) { is_exhausted(rival, survey.ties, check) } by {
-    wording.finds_nothing_else(survey.ties, after, survey.limits, check)
+    definitions.finds_nothing_else(survey.ties, after, survey.limits, check)
   }
 
   // So it's one of the rivals that a report's list is no longer than.
@@ -169,16 +170,16 @@ pub proof fn breaches_alike_however_pinned(survey: Survey, other: Survey, breach
 
   (report, other_report) = (report_for(survey), report_for(other))
   if is_real(survey.ties, survey.ties, survey.limits, breach) {
-    wording.stays_real(survey.ties, survey.ties, other.ties, other.ties, survey.limits, breach)
+    definitions.stays_real(survey.ties, survey.ties, other.ties, other.ties, survey.limits, breach)
   }
 
   // A breach that's left has had all its ties replaced that can be, so no other list does better.
   if is_real(survey.ties, report.after, survey.limits, breach) {
     prove every at in breach.from..breach.to { not report.after[at].is_replaceable() } by {
-      wording.finds_each_tie(survey.ties, report.after, survey.limits, breach, at)
+      definitions.finds_each_tie(survey.ties, report.after, survey.limits, breach, at)
     }
 
-    wording.stays_real(
+    definitions.stays_real(
       survey.ties, report.after, other.ties, other_report.after, survey.limits, breach,
     )
   }
@@ -322,21 +323,21 @@ proof fn gathers_a_true_account(findings: [Finding], walked: [Tie], ties: [Tie],
     every to in 0..=ties.size { names_range(findings, walked, ties, limits, from, to) }
   } by {
     if is_long_row(walked, ties, limits, from, to) {
-      wording.finds_every_long_row(walked, ties, limits, from, to, from)
+      definitions.finds_every_long_row(walked, ties, limits, from, to, from)
     }
 
     if is_weak_stretch(walked, ties, limits, from, to) {
-      wording.finds_every_weak_stretch(walked, ties, limits, from, to)
+      definitions.finds_every_weak_stretch(walked, ties, limits, from, to)
     }
   }
 
   prove every at in 0..ties.size { names_joint(findings, walked, ties, limits, at) } by {
     if is_weak_joint(walked, ties, limits, at) {
-      wording.finds_every_weak_joint(walked, ties, limits, at)
+      definitions.finds_every_weak_joint(walked, ties, limits, at)
     }
   }
 
   prove every found in findings { is_real(walked, ties, limits, found.worst) } by {
-    wording.finds_nothing_else(walked, ties, limits, found.worst)
+    definitions.finds_nothing_else(walked, ties, limits, found.worst)
   }
 }

@@ -25,36 +25,36 @@ pub data Report {
 pub fn Report.is_extra(self, at: Size) -> Bool { @picks[at] and not @required[at] }
 
 pub fn report_for(survey: Survey) -> Report {
-  spec limits = all_checks(survey.ties, survey.limits)
+  spec track_checks = all_checks(survey.ties, survey.limits)
 
   // Every breach is in a finding, and every finding holds a real breach.
-  claim every check in limits {
+  claim every check in track_checks {
     check.passes(survey.ties) or includes(result.findings, check)
   }
 
   claim every finding in result.findings {
-    limits.has(finding.worst)
+    track_checks.has(finding.worst)
       and not finding.worst.passes(survey.ties)
       and holds(finding, finding.worst)
   }
 
   // The work clears each limit, or else it's named. None is named while more could be done for it.
-  claim does_the_job(result.picks, survey.ties, limits)
+  claim does_the_job(result.picks, survey.ties, track_checks)
   claim result.after == renewed(survey.ties, result.picks)
-  claim every check in limits { check.passes(result.after) or includes(result.unmet, check) }
+  claim every check in track_checks { check.passes(result.after) or includes(result.unmet, check) }
   claim every finding in result.unmet {
-    limits.has(finding.worst)
+    track_checks.has(finding.worst)
       and holds(finding, finding.worst)
       and not finding.worst.passes(result.after)
       and is_exhausted(result.picks, survey.ties, finding.worst)
   }
 
   // No finding is wider than its breaches, and each has the true count of its worst one.
-  claim sums_up(result.findings, breaches(limits, survey.ties), survey.ties)
-  claim sums_up(result.unmet, breaches(limits, result.after), result.after)
+  claim sums_up(result.findings, breaches(track_checks, survey.ties), survey.ties)
+  claim sums_up(result.unmet, breaches(track_checks, result.after), result.after)
 
   // No limit or pin depends on an extra.
-  claim does_the_job(result.required, survey.ties, limits)
+  claim does_the_job(result.required, survey.ties, track_checks)
   claim is_within(result.required, result.picks)
 
   // An extra is a failed tie, and there are none unless spares are used.
@@ -65,7 +65,7 @@ pub fn report_for(survey: Survey) -> Report {
   // The list has just the picked ties. Extras aside, no shorter one would do.
   claim is_list_of(result.list, result.picks)
   claim every rival: List<Bool> {
-    if does_the_job(rival, survey.ties, limits) {
+    if does_the_job(rival, survey.ties, track_checks) {
       result.required.count(it => it) <= rival.count(it => it)
     }
   }

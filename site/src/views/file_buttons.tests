@@ -1,7 +1,7 @@
 import test_tabs { css }
 import ../pages {
-  choose_file, drawn, enter, open_file, open_track, paint, save_spreadsheet, save_survey,
-  saved_survey, spreadsheet_rows,
+  choose_file, drawn, open_file, open_track, paint, save_spreadsheet, save_survey, saved_survey,
+  set_field, spreadsheet_rows,
 }
 import ../rules/sketch { sketch }
 
@@ -13,7 +13,7 @@ test "a saved file brings back the ties and the limits" {
   expect file.name == "Test spur.json"
 
   paint(tab, "Sound", 1, 5)
-  enter(tab, "Ties in a stretch", "9")
+  set_field(tab, "Ties in a stretch", "9")
   open_file(tab, file.text(), name: file.name)
   expect drawn(tab, "failed") == [3]
   expect drawn(tab, "worn") == [5] and drawn(tab, "joint") == [1]
@@ -99,7 +99,7 @@ test "the sample's spreadsheet has the whole job" {
 test "a file has the survey's name without its outer spaces, or is called Survey" {
   (name, stem) = each(("", "Survey"), ("   ", "Survey"), (" Mill lead ", "Mill lead"))
   tab = open_track(sketch("..F.."))
-  enter(tab, "Survey name", name)
+  set_field(tab, "Survey name", name)
   expect saved_survey(tab).name == name
   expect save_survey(tab).name == "{stem}.json" and save_spreadsheet(tab).name == "{stem}.csv"
 }

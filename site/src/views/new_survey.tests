@@ -1,5 +1,5 @@
 import test_tabs { css, open_tab }
-import ../pages { drawn, enter, figures, open_sound_track, open_track }
+import ../pages { drawn, figures, open_sound_track, open_track, set_field }
 import ../rules/sketch { sketch }
 
 with test_tabs
@@ -41,7 +41,7 @@ test "the sample can be brought back" {
 test "loading the sample keeps the use of spares, and the size of a bundle" {
   tab = open_sound_track(30)
   tab.click("Use spares on failed ties")
-  enter(tab, "Ties in a bundle", "25")
+  set_field(tab, "Ties in a bundle", "25")
   tab.click("New survey")
   tab.click("Load the sample")
   expect tab.is_checked("Use spares on failed ties") and tab.value("Ties in a bundle") == "25"

@@ -9,10 +9,10 @@ svg { display: block; width: 100%; height: 40px }
 .failed-bar { fill: var(--failed) }
 .underline { fill: var(--breach-text); stroke: var(--breach-text); vector-effect: non-scaling-stroke }
 
-.pin, .here { position: absolute; translate: -50% }
+.flag, .here { position: absolute; translate: -50% }
 .here { top: 15px; bottom: 0; width: 3px; border-radius: 2px; background: var(--foreground) }
 
-.pin {
+.flag {
   top: 0;
   padding: 0 4px;
   border-radius: 4px;
@@ -27,7 +27,7 @@ svg { display: block; width: 100%; height: 40px }
 .crowded { top: 15px }
 
 @media screen and (width < 600px) {
-  .pin { top: 5px; height: 8px; font-size: 0 }
+  .flag { top: 5px; height: 8px; font-size: 0 }
 }
 
 @media print {

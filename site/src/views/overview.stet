@@ -7,8 +7,8 @@ import ../screen
 
 const most_bars = 130
 
-// About how much of the picture's width a bundle's pin takes.
-const pin_percent = 2.5
+// About how much of the picture's width a bundle's flag takes.
+const flag_percent = 2.5
 
 pub view Overview(ties: [Tie], findings: [Finding]) {
   live size = ties.size
@@ -33,7 +33,7 @@ pub view Overview(ties: [Tie], findings: [Finding]) {
         <Bars track={ties}/>
         <Underlines findings={findings}/>
       </svg>
-      <Pins size={@size}/>
+      <Flags size={@size}/>
       <span class="here" style.left="{percent(screen.first_in_view, @size)}%"></span>
     </PressArea>
   </div>
@@ -64,14 +64,14 @@ view Bars(track: [Tie]) {
   }
 }
 
-// Every second pin ducks under a neighbor that would hide its number.
-view Pins(size: Size) {
+// Every second flag ducks under a neighbor that would hide its number.
+view Flags(size: Size) {
   live places = desk.report.drops.map(drop => percent(drop.at, size))
 
   for index, place in @places key index {
     next = @places.get(index + 1) else 200.0
-    is_crowded = index % 2 == 1 and min(place - @places[index - 1], next - place) < pin_percent
-    <span class="pin" class.crowded={is_crowded} style.left="{place}%">"{index + 1}"</span>
+    is_crowded = index % 2 == 1 and min(place - @places[index - 1], next - place) < flag_percent
+    <span class="flag" class.crowded={is_crowded} style.left="{place}%">"{index + 1}"</span>
   }
 }
 

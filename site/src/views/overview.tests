@@ -1,5 +1,5 @@
 import test_tabs { BrowserTab, css }
-import ../pages { click_at, enter, open_sound_track, open_track, ties_under }
+import ../pages { click_at, open_sound_track, open_track, set_field, ties_under }
 import ../rules/sketch { sketch }
 
 with test_tabs
@@ -19,8 +19,8 @@ test "the overview shows the conditions, curves, breaches and bundles where they
   expect box_of(tab, ".worn-bar[x='650']") == "650 50 8 20"
   expect box_of(tab, ".bend") == "2 0 3 100"
   expect box_of(tab, ".underline") == "650 114 3 10"
-  (map, pin) = (tab.bounding_box(css("main .map")), tab.bounding_box(css("main .pin")))
-  expect ((pin.x + pin.width / 2.0 - map.x) / map.width * 1300.0).floor() == 652.0
+  (map, flag) = (tab.bounding_box(css("main .map")), tab.bounding_box(css("main .flag")))
+  expect ((flag.x + flag.width / 2.0 - map.x) / map.width * 1300.0).floor() == 652.0
 
   tab.click("After the work")
   expect box_of(tab, ".failed-bar[x='650']") == "650 80 8 20"
@@ -39,7 +39,7 @@ test "a press on the overview goes to that place, from any tab" {
 test "the overview sets the ties that aren't entered apart, just while there are any" {
   tab = open_track(long_track)
   expect tab.count(css("main .map :is(.entered, .not-entered)")) == 0
-  enter(tab, "Number of ties", "1500")
+  set_field(tab, "Number of ties", "1500")
   expect box_of(tab, ".map .entered") == "0 30 1300 70"
   expect box_of(tab, ".map .not-entered") == "1300 30 200 70"
 }

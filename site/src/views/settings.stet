@@ -60,7 +60,7 @@ pub view Settings() {
         "The starting numbers are only examples."
       </p>
     </section>
-    <Delivery/>
+    <NewTies/>
     <Measurements/>
     <section><h2>"Key"</h2><Key/></section>
   </aside>
@@ -87,7 +87,7 @@ view StandardFields(title: Str, standard: Standard, on.change: Standard) {
   </div>
 }
 
-view Delivery() {
+view NewTies() {
   <section>
     <h2>"New ties"</h2>
     <label>
@@ -117,8 +117,8 @@ view Delivery() {
 
 view Measurements() {
   // The range is checked here, since a number field's arrows would take ties off the track.
-  fn resize(entered: Int) {
-    length = TrackLength.of(entered)
+  fn resize(typed: Int) {
+    length = TrackLength.of(typed)
       else return toasts.show("Number of ties: Enter from 1 to 10,000.", kind: :error)
     lost = saved.survey.ties.size - length
     edits.change(it => it.resize(length))

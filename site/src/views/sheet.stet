@@ -44,9 +44,9 @@ view Bundle(delivery: Delivery, marks: [Mark]) {
   </section>
 }
 
-fn in_words(entered: Limits, is_curve: Bool) -> Text {
-  standard = entered.standard(is_curve)
+fn in_words(given: Limits, is_curve: Bool) -> Text {
+  standard = given.standard(is_curve)
   "at most {standard.failed_in_row} failed in a row, "
-    + "at least {standard.sound_in_stretch} sound in any {entered.stretch}, "
-    + "and at least {standard.sound_at_joint} sound of the {entered.joint_ties()} at a joint."
+    + "at least {standard.sound_in_stretch} sound in any {given.stretch}, "
+    + "and at least {standard.sound_at_joint} sound of the {given.joint_ties()} at a joint."
 }

@@ -1,5 +1,5 @@
 import test_tabs { css }
-import ../pages { enter, open_track, spreadsheet_rows }
+import ../pages { open_track, set_field, spreadsheet_rows }
 import ../rules/sketch { sketch }
 
 with test_tabs
@@ -8,7 +8,7 @@ test "the printout has the limits, each bundle with its marks, and what can't be
   tab = open_track(
     sketch("...FFFFF...www...FFF...", joints: "            j", locks: "            LL   LLL")
   )
-  enter(tab, "Longest carry, feet", "5")
+  set_field(tab, "Longest carry, feet", "5")
   expect not tab.is_visible("Tie marking list")
   tab.set_printing(true)
   expect tab.is_visible("Tie marking list") and not tab.is_visible(css(".app"))
@@ -34,7 +34,7 @@ test "the printout has every mark, whatever the list on the screen is showing" {
 
 test "the printout and the spreadsheet put each mark under its own bundle" {
   tab = open_track(sketch("...FFF".repeat(3) + ".".repeat(20) + "...FFF".repeat(2) + "..."))
-  enter(tab, "Ties in a bundle", "3")
+  set_field(tab, "Ties in a bundle", "3")
   expect spreadsheet_rows(tab) == [
     `Drop,12,,22,,,,1,"3 to use, 0 spare"`,
     "Replace,6,,10,Failed,Straight,Failed in a row,1,",
@@ -61,7 +61,7 @@ test "the longest marks fit their columns on a sheet of paper" {
   tab = open_track(
     sketch(".".repeat(9988) + "F".repeat(12), pins: " ".repeat(9988) + "p".repeat(12))
   )
-  enter(tab, "Tie spacing, inches", "60")
+  set_field(tab, "Tie spacing, inches", "60")
   tab.resize(700, 900)
   tab.set_printing(true)
   expect tab.texts(css(".bundle li:last-child")) == ["10000 failed, 49,995 ft, pinned"]

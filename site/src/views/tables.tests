@@ -1,5 +1,5 @@
 import test_tabs { becomes_true, css }
-import ../pages { enter, open_track, ties_under }
+import ../pages { open_track, set_field, ties_under }
 import ../rules/sketch { sketch }
 
 with test_tabs
@@ -13,7 +13,7 @@ const track = sketch(
 
 test "the marking list has each tie, where it is, why, and its bundle" {
   tab = open_track(track)
-  enter(tab, "Ties in a bundle", "2")
+  set_field(tab, "Ties in a bundle", "2")
   tab.click("Marking list")
   expect tab.texts(css("td")).chunks(7).list().map(row => row.join("|")) == [
     "6|10|Failed|Straight|Failed in a row, Weak stretch|1|",
@@ -24,7 +24,7 @@ test "the marking list has each tie, where it is, why, and its bundle" {
 
 test "each bundle has its place, its ties, its spares and its longest carry" {
   tab = open_track(track)
-  enter(tab, "Longest carry, feet", "10")
+  set_field(tab, "Longest carry, feet", "10")
   tab.click("Bundles")
   expect tab.texts(css("td")).chunks(7).list().map(row => row.join("|"))
     == ["1|7|12|6–12|2|14|10", "2|19|36|19|1|15|0"]

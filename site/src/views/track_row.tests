@@ -45,7 +45,7 @@ test "a limit that can't be met is shown in both of its rows, at every length of
       == (row_length + 1, row_length + 2)
   }
 
-  // The bundle's tag is centered on the one new tie.
+  // The bundle's flag is centered on the one new tie.
   (first, last) = ties_under(tab, ".track-row .drop", row_length: row_length)
   expect drawn(tab, "new") == [row_length + 3] and first + last == 2 * (row_length + 3)
 }
@@ -69,8 +69,8 @@ test "the word Curve and bundle 2's flag can both be read, at the sample's tie 1
 test "the word Curve keeps clear of a flag, wherever on the curve that is" {
   set_time_limit(120s)
   tab = open_track(sketch("w".repeat(20), curves: "c".repeat(20)), row_length: 20)
-  pages.enter(tab, "Straight: least sound in a stretch", "0")
-  pages.enter(tab, "Curve: least sound in a stretch", "0")
+  pages.set_field(tab, "Straight: least sound in a stretch", "0")
+  pages.set_field(tab, "Curve: least sound in a stretch", "0")
   tab.resize(360, 900)
   tab.focus(css("#strip"))
   for _ in 0..20 {
@@ -99,7 +99,7 @@ test "each tie is drawn with its condition and its marks" {
   expect ties_under(tab, ".band.of-row") == (4, 8)
   expect ties_under(tab, ".band.of-joint") == (12, 14)
 
-  // The bundle's tag is centered on tie 6.
+  // The bundle's flag is centered on tie 6.
   (first, last) = ties_under(tab, ".track-row .drop")
   expect first + last == 12
 }
@@ -126,15 +126,15 @@ test "after the work, the new ties show, and only what can't be met is highlight
 
 test "ties and bundles are numbered from 1, as they are on the lists" {
   tab = open_track(sketch("...FFF" + ".".repeat(50) + "FFF..."))
-  pages.enter(tab, "Ties in a bundle", "1")
+  pages.set_field(tab, "Ties in a bundle", "1")
   expect tab.texts(css(".tie-number")) == ["1", "11", "21", "31", "41", "51", "61"]
   expect tab.texts(css(".track-row .drop")) == ["1", "2"]
-  expect tab.texts(css("main .pin")) == ["1", "2"]
+  expect tab.texts(css("main .flag")) == ["1", "2"]
 }
 
 test "ties that aren't entered are drawn and described that way, with their marks" {
   tab = open_track(sketch("..F..."))
-  pages.enter(tab, "Number of ties", "10")
+  pages.set_field(tab, "Number of ties", "10")
   for brush in ["Curve", "Joint", "Locked"] { pages.paint(tab, brush, 7, 7) }
   expect drawn(tab, "not-entered") == [7, 8, 9, 10] and ties_under(tab, ".band.curve") == (7, 7)
   expect drawn(tab, "joint") == [7] and drawn(tab, "locked") == [7]

@@ -1,5 +1,5 @@
-// The limits as an inspector would word them, and proofs that the checks mean just that. None of
-// this is built into the page.
+// Each kind of breach as an inspector would define it, and proofs that the checks mean just that.
+// None of this is built into the page.
 //
 // Curves and joints are read from `walked`, and conditions from `ties`. So each proof covers both
 // the track as it was found and the same track after any work on it.
