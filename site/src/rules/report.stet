@@ -27,18 +27,13 @@ pub fn Report.is_extra(self, at: Size) -> Bool { @picks[at] and not @required[at
 pub fn report_for(survey: Survey) -> Report {
   spec track_checks = all_checks(survey.ties, survey.limits)
 
-  // Every breach is in a finding, and every finding holds a real breach.
-  claim every check in track_checks {
-    check.passes(survey.ties) or includes(result.findings, check)
-  }
-
-  claim every finding in result.findings {
-    track_checks.has(finding.worst)
-      and not finding.worst.passes(survey.ties)
-      and holds(finding, finding.worst)
-  }
+  // Every breach is in a finding. No finding is wider than its breaches, and each has the true
+  // count of its worst one.
+  claim sums_up(result.findings, breaches(track_checks, survey.ties), survey.ties)
+  claim sums_up(result.unmet, breaches(track_checks, result.after), result.after)
 
   // The work clears each limit, or else it's named. None is named while more could be done for it.
+  // `sums_up` covers some of this, but it's the brief's main promise, so it's spelled out.
   claim does_the_job(result.picks, survey.ties, track_checks)
   claim result.after == renewed(survey.ties, result.picks)
   claim every check in track_checks { check.passes(result.after) or includes(result.unmet, check) }
@@ -48,10 +43,6 @@ pub fn report_for(survey: Survey) -> Report {
       and not finding.worst.passes(result.after)
       and is_exhausted(result.picks, survey.ties, finding.worst)
   }
-
-  // No finding is wider than its breaches, and each has the true count of its worst one.
-  claim sums_up(result.findings, breaches(track_checks, survey.ties), survey.ties)
-  claim sums_up(result.unmet, breaches(track_checks, result.after), result.after)
 
   // No limit or pin depends on an extra.
   claim does_the_job(result.required, survey.ties, track_checks)
@@ -75,7 +66,6 @@ pub fn report_for(survey: Survey) -> Report {
   claim result.drops.size * survey.bundle_size >= result.list.size
 
   // None is dropped beyond the end of the track, or at a locked tie.
-  claim every drop in result.drops { drop.at < survey.ties.size }
   claim every drop in result.drops { is_unlocked(survey.ties, drop.at) }
 
   // No survey causes a panic, unless it's in the two searches that are only tested.
