@@ -1,13 +1,15 @@
 #!/usr/bin/env node
 // A finger that stops a glide changes only the view.
 import assert from "node:assert/strict"
-import { failed, middle_of, start_survey, state_of, texts, track_top } from "./support/page.mjs"
+import {
+  failed, middle_of, row_height, start_survey, state_of, texts, track_top,
+} from "./support/page.mjs"
 import { random, run_tests, test } from "./support/runner.mjs"
 import { flick, tablet, tap, touch_while_stalled } from "./support/tablet.mjs"
 
 // The number of a tie that's well within view, and where it is.
 async function tie_in_view(tab) {
-  const tie = 40 * Math.floor((700 - await track_top(tab)) / 108) + 20
+  const tie = 40 * Math.floor((700 - await track_top(tab)) / await row_height(tab)) + 20
   return [tie, await middle_of(tab, tie)]
 }
 

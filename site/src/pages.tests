@@ -5,6 +5,9 @@ import ./rules/sketch { small_limits }
 import ./rules/survey { Survey, TrackLength }
 import ./rules/track { Tie }
 
+// This is in pixels. It isn't taken from strip.stet, so that the tests check that one.
+pub const row_height = 108.0
+
 // The width of a window in which a row has this many ties.
 pub table window_for(row_length: Int) -> Int {
   20   => 390
@@ -71,7 +74,8 @@ pub fn drawn(tab: BrowserTab, class: Str) -> List<Int> {
 pub fn ties_under(tab: BrowserTab, selector: Str, row_length: Int = 50) -> (Int, Int) {
   (rows, mark) = (tab.bounding_box(css(".rows")), tab.bounding_box(css(selector)))
   columns = F64(row_length)
-  first = ((mark.y - rows.y) / 108.0).floor() * columns + (mark.x - rows.x) * columns / rows.width
+  first =
+    ((mark.y - rows.y) / row_height).floor() * columns + (mark.x - rows.x) * columns / rows.width
   end = first + mark.width * columns / rows.width
   (first.round().to_int_clamped(0, 9999) + 1, end.round().to_int_clamped(0, 9999))
 }
@@ -80,7 +84,7 @@ pub fn ties_under(tab: BrowserTab, selector: Str, row_length: Int = 50) -> (Int,
 pub fn place_of(tab: BrowserTab, number: Int, row_length: Int = 50) -> (F64, F64) {
   width = tab.bounding_box(css(".rows")).width
   (row, column) = ((number - 1) / row_length, (number - 1) % row_length)
-  ((F64(column) + 0.5) * width / F64(row_length), F64(row * 108 + 50))
+  ((F64(column) + 0.5) * width / F64(row_length), F64(row) * row_height + 50.0)
 }
 
 // The same, from the corner of the window.

@@ -1,6 +1,6 @@
 import json
 import test_tabs { css }
-import ../pages { drawn, open_track, place_of, saved_survey, window_place_of }
+import ../pages { drawn, open_track, place_of, row_height, saved_survey, window_place_of }
 import ../rules/sketch { sketch }
 import ../rules/survey { Survey }
 
@@ -12,7 +12,7 @@ test "a finger that scrolls paints nothing, and one that slides along the track 
   tab.finger_down(css(".rows"), x, y)
   tab.finger_move(css(".rows"), later_x, y)
   tab.finger_up()
-  tab.finger_down(css(".rows"), x, y + 108.0)
+  tab.finger_down(css(".rows"), x, y + row_height)
   tab.finger_move(css(".rows"), x, y + 20.0)
   tab.finger_up()
   expect tab.count(css(".tie.failed")) == 4

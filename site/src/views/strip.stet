@@ -11,7 +11,7 @@ import ../screen
 import ../stroke
 import ./track_row { TrackRow }
 
-// This is in pixels, and matches track_row.css.
+// The height of a row, in pixels. The tie under the pointer is worked out from it.
 const row_pitch = 108
 
 pub view Strip() {
@@ -71,11 +71,13 @@ view Rows(row_length: RowLength) {
   <PressArea
     class="rows"
     style.--columns={row_length}
+    style.--row-pitch="{row_pitch}px"
     on.press={@pressed = Size.of(tie_under(value, row_length))}
     on.aim={paint_to(value)}
     on.lift={finish()}
     on.cancel={stroke.cancel()}
   >
+    // Stet takes only a bare number here. It's `row_pitch`, as a guess for rows that aren't drawn.
     for row in 0..desk.survey.ties.size.ceil_div(row_length) row_height 108 {
       <TrackRow start={row * row_length} length={row_length}/>
     }

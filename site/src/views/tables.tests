@@ -1,5 +1,5 @@
 import test_tabs { becomes_true, css }
-import ../pages { open_track, set_field, ties_under }
+import ../pages { open_track, row_height, set_field, ties_under }
 import ../rules/sketch { sketch }
 
 with test_tabs
@@ -36,7 +36,7 @@ test "a tie on a list leads to its place on the track" {
   tab.click("Show tie 2003")
   expect ties_under(tab, ".cursor") == (2003, 2003)
   below_top = tab.bounding_box(css(".cursor")).y - tab.bounding_box(css("#strip")).y
-  expect 0.0 < below_top < 108.0
+  expect 0.0 < below_top < row_height
 
   // The place is kept through a look at another tab.
   tab.click("Bundles")

@@ -2,7 +2,7 @@
 .track-row {
   --column: calc(100% / var(--columns));
   position: relative;
-  height: 108px;
+  height: var(--row-pitch);
   font-size: 11px;
   line-height: 16px;
 }

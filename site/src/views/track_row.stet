@@ -8,13 +8,19 @@ import ../rules/rows { Piece, RowLength, piece_of, room_for }
 import ../rules/track { Tie }
 import ../screen
 
+const ties_per_number = 10
+
 // These are in columns, at their narrowest. A bundle's flag reaches so far to each side of its tie.
 const curve_name_width = 4
 const flag_reach = 2
 
+// The narrowest column has room for this many digits of a tie's number.
+const digits_per_column = 2
+
 pub view TrackRow(start: Size, length: RowLength) {
   live end = min(start + length, desk.survey.ties.size)
-  live labeled = labeled_columns(start, @end, desk.report.drops)
+  live numbered = numbered_ties(start, @end)
+  live labeled = labeled_columns(start, @end, @numbered, desk.report.drops)
 
   <div class="track-row">
     <div class="ballast" style.--from="0" style.--to={@end - start}></div>
@@ -36,7 +42,7 @@ pub view TrackRow(start: Size, length: RowLength) {
       }
     </div>
     <div class="rails" style.--from="0" style.--to={@end - start}></div>
-    for at in start..@end by 10 {
+    for at in @numbered {
       <span class="tie-number" style.--from={at - start}>"{at + 1}"</span>
     }
     for index, finding in screen.highlights key index {
@@ -59,11 +65,19 @@ pub view TrackRow(start: Size, length: RowLength) {
   </div>
 }
 
+fn numbered_ties(start: Int, end: Int) -> List<Int> {
+  var places = List<Int>()
+  for at in start..end by ties_per_number { places.push(at) }
+  places
+}
+
 // The ranges of a row's columns that have a tie's number or a bundle's flag above them.
-fn labeled_columns(start: Int, end: Int, drops: [Drop]) -> List<(Int, Int)> {
+fn labeled_columns(start: Int, end: Int, numbered: [Int], drops: [Drop]) -> List<(Int, Int)> {
   var ranges = List<(Int, Int)>()
-  for at in start..end by 10 {
-    ranges.push((at - start, at - start + 1 + "{at + 1}".size / 2))
+  for at in numbered {
+    // One more column is for the tick before the number, and any odd digit.
+    width = "{at + 1}".size / digits_per_column + 1
+    ranges.push((at - start, at - start + width))
   }
 
   for drop in drops {
