@@ -44,3 +44,19 @@ test "a pin is read only on a worn or failed tie that isn't locked" {
   text = `{"condition":"` + "{condition}\",\"is_locked\":{is_locked}," + `"is_pinned":true}`
   expect (json.try_decode<Tie>(text) is none) == (condition == "sound" or is_locked)
 }
+
+test "a saved number is read at both ends of its range, and refused beyond them" {
+  (part, low, high) = each(
+    (`"limits":{"curve":{"failed_in_row":N,"sound_in_stretch":1,"sound_at_joint":1}}`, 0, 200),
+    (`"limits":{"stretch":N}`, 1, 200),
+    (`"limits":{"joint_reach":N}`, 0, 200),
+    (`"bundle_size":N`, 1, 200),
+    (`"longest_carry":N`, 0, 5280),
+    (`"spacing":N`, 10, 60),
+  )
+
+  for number in [low - 1, low, high, high + 1] {
+    text = `{"name":"","ties":[{}],` + part.replace("N", "{number}") + "}"
+    expect (json.try_decode<Survey>(text) is not none) == (low <= number <= high)
+  }
+}
