@@ -170,10 +170,10 @@ The brief in SPEC.md leaves these open, so they're the owner's to confirm.
 
 ### The list, and pins
 
-- Breaches that overlap are reported as one.
+- Breaches of one kind that overlap are reported as one, except that each joint has its own.
 - Of the shortest lists, the page picks one that takes out the most failed ties.
-- The list has the pinned ties first, and then the fewest others, so a pin can take another tie off
-  it. Bundles are placed for the whole list.
+- A pinned tie counts toward clearing the limits, so a pin can take another tie off the list. Bundles
+  are placed for the whole list, pins included.
 - A stroke of **Pin** pins each worn or failed tie that it spans and that isn't locked. One that
   begins on a pinned tie unpins all that it spans. P does this at the cursor, and steps on.
 - A stroke or key that changes no pin says which ties can be pinned. P still steps on.
